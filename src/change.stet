@@ -62,3 +62,9 @@ pub fn Update.absorb(edit self, later: Update) {
 pub fn Update.does_nothing(self) -> Bool {
   @fields.is_empty() and @adjustment?.before == @adjustment?.after
 }
+
+// Whether `item` is `top` itself, or one of its products or variants.
+pub fn is_within(item: Item, top: Item) -> Bool { item.starts_with(top) }
+
+// The item's shop and then its product, as far as it has them.
+pub fn parents(item: Item) -> List<Item> { List.filled_by(item.size - 1, i => copy item[..i + 1]) }

@@ -1,0 +1,108 @@
+// Holds changes for a window, and decides when each goes out. Whatever goes out is pushed on the
+// caller's `out`, stamped with the time at which it left.
+import sorted { SortedMap }
+import ./change { Action, Change, Item, Time, is_within, parents }
+import ./held { Held, Stamp }
+
+// A reminder to look at an item one window after `since`. It stays in the heap if its change goes
+// out early or vanishes, and then finds nothing to send.
+data Timer { since: Stamp, item: Item }
+
+fn is_sooner(a: Timer, b: Timer) -> Bool { a.since < b.since }
+
+pub type Coalescer {
+  window: Time,
+  clock: Time = 0,  // The latest time that the stream has shown.
+  arrivals: Int = 0,
+  held: SortedMap<Item, Held> = SortedMap.new(),  // Sorted, so what's below an item follows it.
+  timers: Heap<Timer> = Heap(),
+}
+
+pub fn Coalescer.new(window: Time) -> Coalescer { Coalescer { window } }
+
+pub fn Coalescer.accept(edit self, take change: Change, edit out: List<Change>) {
+  Change { at, item, action } = take change
+  @advance(at, edit out)
+
+  stamp = Stamp { at, arrival: @arrivals }
+  @arrivals += 1
+  @hold(item, action, stamp)
+
+  // The change is due already if the window is 0, or if it arrived a whole window late.
+  @advance(at, edit out)
+}
+
+// Moves the clock on to `now`, and sends what falls due on the way. The clock never goes back.
+pub fn Coalescer.advance(edit self, now: Time, edit out: List<Change>) {
+  target = max(@clock, now)
+  while @timers.peek() is some(next) and next.since.at <= target - @window {
+    @clock = max(@clock, next.since.at + @window)
+    @fire_next_timer(edit out)
+  }
+
+  @clock = target
+}
+
+// Sends all that's still held, for when the input has ended.
+pub fn Coalescer.flush(edit self, edit out: List<Change>) {
+  while not @timers.is_empty() { @fire_next_timer(edit out) }
+}
+
+fn Coalescer.hold(edit self, item: Item, take action: Action, stamp: Stamp) {
+  // A deletion stands in for the changes below it, so it can't wait any longer than they could.
+  since = if action is :delete | :takedown { @discard_below(item, stamp) } else { stamp }
+
+  edit held = @held.get_or_insert(item, Held())
+  match take action {
+    :create(listing) => held.create(since, listing)
+    :update(update) => held.update(since, update)
+    :delete | :takedown => held.delete(since)
+  }
+
+  if held.is_empty() {
+    _ = @held.remove(item)
+  } else if held.deletion == since or held.write?.since == since {
+    @timers.push(Timer { since, item }, is_sooner)
+  }
+}
+
+fn Coalescer.first_below(self, item: Item) -> Item? {
+  next = try @held.iter().greater_than(item).first()
+  if is_within(next.key, item) { next.key } else { none }
+}
+
+// Drops what's held below the item. Returns the earliest of their stamps and `stamp`.
+fn Coalescer.discard_below(edit self, item: Item, stamp: Stamp) -> Stamp {
+  var earliest = stamp
+  while @first_below(item) is some(below) {
+    if @held.remove(below)?.earliest() is some(since) { earliest = min(earliest, since) }
+  }
+
+  earliest
+}
+
+fn Coalescer.fire_next_timer(edit self, edit out: List<Change>) {
+  timer = @timers.pop(is_sooner) else return
+  edit held = @held.get(timer.item) else return
+  if held.write is some(write) and write.since <= timer.since {
+    @release(timer.item, edit out)
+  } else if held.deletion is some(since) and since <= timer.since {
+    held.clear_deletion()
+    if held.is_empty() { _ = @held.remove(timer.item) }
+    out.push(Change { at: @clock, item: timer.item, action: :delete })
+  }
+}
+
+// Sends what's held for the item, after the creations of its shop and product if those are held.
+fn Coalescer.release(edit self, item: Item, edit out: List<Change>) {
+  for parent in parents(item) {
+    if @held.get(parent) is some(held) and held.is_created() { @send_held(parent, edit out) }
+  }
+
+  @send_held(item, edit out)
+}
+
+fn Coalescer.send_held(edit self, item: Item, edit out: List<Change>) {
+  held = @held.remove(item) else return
+  for action in take held.into_actions() { out.push(Change { at: @clock, item, action }) }
+}

@@ -1,0 +1,76 @@
+import json
+import ./change { Adjustment, Listing, Stock, Update }
+
+// Items are written as in "toko/batik/xl".
+fn on(at: Time, path: Str, take action: Action) -> Change {
+  Change { at, item: path.split('/').map(id => copy id), action }
+}
+
+fn created(stock: Stock = 0) -> Action { :create(Listing { fields: Map(), stock }) }
+
+fn moved(before: Stock, after: Stock) -> Action {
+  :update(Update { fields: Map(), adjustment: Adjustment { before, after } })
+}
+
+fn priced(price: Int) -> Action {
+  :update(Update { fields: Map.of_pairs([("price", json.encode_raw(price))]), adjustment: none })
+}
+
+// All that goes out by time 1000, with a window of 10.
+fn output_of(changes: [Change]) -> List<Change> {
+  var coalescer = Coalescer(10), out = List<Change>()
+  for change in changes { coalescer.accept(change, edit out) }
+  coalescer.advance(1000, edit out)
+  out
+}
+
+test "a steady trickle of edits doesn't put off the first one" {
+  edits = [0, 4, 9, 10, 19].map(at => on(at, "s/p", priced(at)))
+  expect output_of(edits) == [on(10, "s/p", priced(9)), on(20, "s/p", priced(19))]
+}
+
+test "changes from the same millisecond keep their order" {
+  expect output_of([on(0, "z", priced(1)), on(0, "a", priced(2))])
+    == [on(10, "z", priced(1)), on(10, "a", priced(2))]
+}
+
+test "a product that's created and deleted vanishes with its variants" {
+  expect output_of([on(0, "s/p", created()), on(1, "s/p/v", created(5)), on(9, "s/p", :delete)])
+    == []
+}
+
+test "a deletion a whole window after the creation is too late to cancel it" {
+  expect output_of([on(0, "s/p", created()), on(10, "s/p", :delete)])
+    == [on(10, "s/p", created()), on(20, "s/p", :delete)]
+}
+
+test "an item that's listed again can vanish after its first deletion has gone out" {
+  expect output_of([on(0, "s/p", :delete), on(8, "s/p", created()), on(15, "s/p", :delete)])
+    == [on(10, "s/p", :delete)]
+}
+
+test "a deletion replaces the changes below it, and goes out when the first was due" {
+  expect output_of([on(0, "s/p/v", :delete), on(1, "s2/p", priced(1)), on(8, "s", :delete)])
+    == [on(10, "s", :delete), on(11, "s2/p", priced(1))]
+}
+
+test "a variant that's stamped before its product still follows it" {
+  expect output_of([on(5, "s/p", created()), on(3, "s/p/v", created(5))])
+    == [on(13, "s/p", created()), on(13, "s/p/v", created(5))]
+}
+
+test "after a stamp from far in the future, changes pass at once instead of being stuck" {
+  var coalescer = Coalescer(10), out = List<Change>()
+  coalescer.advance(Int.max_value(), edit out)
+  coalescer.accept(on(5, "s/p/v", moved(9, 7)), edit out)
+  expect out == [on(Int.max_value(), "s/p/v", moved(9, 7))]
+}
+
+test "the end of the input sends what's held" {
+  var coalescer = Coalescer(Int.max_value()), out = List<Change>()
+  coalescer.accept(on(5, "s", priced(1)), edit out)
+  expect out.is_empty()
+
+  coalescer.flush(edit out)
+  expect out == [on(5, "s", priced(1))]
+}
