@@ -21,6 +21,15 @@ pub type Action = create(Listing) | update(Update) | delete | takedown
 
 pub data Change { at: Time, item: Item, action: Action }
 
+// Sellouts and takedowns can't wait. A sellout is an adjustment that takes the last of the stock.
+pub fn Action.is_urgent(self) -> Bool {
+  match self {
+    :update(update) => update.adjustment is some(stock) and stock.before > 0 and stock.after == 0
+    :takedown => true
+    :create(_) | :delete => false
+  }
+}
+
 fn overwrite(edit fields: Fields, later: Fields) {
   claim every name: Text {
     fields.get(name) == if later.has(name) { later.get(name) } else { (old fields).get(name) }

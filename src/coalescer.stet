@@ -23,10 +23,10 @@ pub fn Coalescer.new(window: Time) -> Coalescer { Coalescer { window } }
 pub fn Coalescer.accept(edit self, take change: Change, edit out: List<Change>) {
   Change { at, item, action } = take change
   @advance(at, edit out)
+  if action.is_urgent() { return @send_urgent(item, action, edit out) }
 
-  stamp = Stamp { at, arrival: @arrivals }
+  @hold(item, action, Stamp { at, arrival: @arrivals })
   @arrivals += 1
-  @hold(item, action, stamp)
 
   // The change is due already if the window is 0, or if it arrived a whole window late.
   @advance(at, edit out)
@@ -48,15 +48,28 @@ pub fn Coalescer.flush(edit self, edit out: List<Change>) {
   while not @timers.is_empty() { @fire_next_timer(edit out) }
 }
 
+// An urgent change is never merged, since a restock or a creation that's held could cancel it.
+fn Coalescer.send_urgent(edit self, item: Item, take action: Action, edit out: List<Change>) {
+  if action is :takedown {
+    // Of what's held here, a takedown only depends on the item's creation. The rest is moot.
+    _ = @discard_below(item)
+    if @held.get(item) is some(held) and not held.is_created() { _ = @held.remove(item) }
+  }
+
+  @release(item, edit out)
+  out.push(Change { at: @clock, item, action })
+}
+
 fn Coalescer.hold(edit self, item: Item, take action: Action, stamp: Stamp) {
   // A deletion stands in for the changes below it, so it can't wait any longer than they could.
-  since = if action is :delete | :takedown { @discard_below(item, stamp) } else { stamp }
+  since = if action is :delete { min(stamp, @discard_below(item) else stamp) } else { stamp }
 
   edit held = @held.get_or_insert(item, Held())
   match take action {
     :create(listing) => held.create(since, listing)
     :update(update) => held.update(since, update)
-    :delete | :takedown => held.delete(since)
+    :delete => held.delete(since)
+    :takedown => panic("a takedown is never held")
   }
 
   if held.is_empty() {
@@ -71,11 +84,11 @@ fn Coalescer.first_below(self, item: Item) -> Item? {
   if is_within(next.key, item) { next.key } else { none }
 }
 
-// Drops what's held below the item. Returns the earliest of their stamps and `stamp`.
-fn Coalescer.discard_below(edit self, item: Item, stamp: Stamp) -> Stamp {
-  var earliest = stamp
+// Drops what's held below the item, and returns the earliest of its stamps.
+fn Coalescer.discard_below(edit self, item: Item) -> Stamp? {
+  var earliest: Stamp? = none
   while @first_below(item) is some(below) {
-    if @held.remove(below)?.earliest() is some(since) { earliest = min(earliest, since) }
+    if @held.remove(below)?.earliest() is some(since) { earliest = min(since, earliest else since) }
   }
 
   earliest

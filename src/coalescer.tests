@@ -74,3 +74,54 @@ test "the end of the input sends what's held" {
   coalescer.flush(edit out)
   expect out == [on(5, "s", priced(1))]
 }
+
+test "a sellout pulls along the creations that it needs, and nothing else" {
+  expect output_of([
+    on(0, "s", priced(1)),
+    on(1, "s/p", created()),
+    on(2, "s/p/other", created(3)),
+    on(3, "s/p/v", created(5)),
+    on(4, "s/p/v", moved(5, 2)),
+    on(5, "s/p/v", moved(2, 0)),
+  ])
+    == [
+      on(5, "s/p", created()),
+      on(5, "s/p/v", created(2)),
+      on(5, "s/p/v", moved(2, 0)),
+      on(10, "s", priced(1)),
+      on(12, "s/p/other", created(3)),
+    ]
+}
+
+test "a restock doesn't hide a sellout, whether it comes before or after" {
+  expect output_of([
+    on(0, "s/p", moved(0, 5)),
+    on(1, "s/p", moved(5, 0)),
+    on(2, "s/p", moved(0, 5)),
+  ]) == [on(1, "s/p", moved(0, 5)), on(1, "s/p", moved(5, 0)), on(12, "s/p", moved(0, 5))]
+}
+
+test "a takedown drops the edits of its item and all that's held below it" {
+  expect output_of([on(0, "s/p", priced(1)), on(1, "s/p/v", created(5)), on(2, "s/p", :takedown)])
+    == [on(2, "s/p", :takedown)]
+}
+
+test "a takedown of a new variant follows its product's deletion and new listing" {
+  expect output_of([
+    on(0, "s/p", :delete),
+    on(1, "s/p", created()),
+    on(2, "s/p/v", created(5)),
+    on(3, "s/p/v", :takedown),
+  ])
+    == [
+      on(3, "s/p", :delete),
+      on(3, "s/p", created()),
+      on(3, "s/p/v", created(5)),
+      on(3, "s/p/v", :takedown),
+    ]
+}
+
+test "a change that follows a sellout gets a whole window" {
+  expect output_of([on(0, "s/p", moved(2, 1)), on(1, "s/p", moved(1, 0)), on(5, "s/p", priced(1))])
+    == [on(1, "s/p", moved(2, 1)), on(1, "s/p", moved(1, 0)), on(15, "s/p", priced(1))]
+}
