@@ -10,6 +10,14 @@ data Timer { since: Stamp, item: Item }
 
 fn is_sooner(a: Timer, b: Timer) -> Bool { a.since < b.since }
 
+// The ways that a change can contradict those that are held. Merging it would corrupt the catalog.
+pub table Conflict | message: Str {
+  no_parent        | "the item's shop or product doesn't exist"
+  no_item          | "the item doesn't exist"
+  exists           | "the item already exists"
+  wrong_stock      | "the stock doesn't follow from the item's previous change"
+}
+
 pub type Coalescer {
   window: Time,
   clock: Time = 0,  // The latest time that the stream has shown.
@@ -20,9 +28,11 @@ pub type Coalescer {
 
 pub fn Coalescer.new(window: Time) -> Coalescer { Coalescer { window } }
 
+// Fails with a Conflict, and then has only moved the clock.
 pub fn Coalescer.accept(edit self, take change: Change, edit out: List<Change>) {
   Change { at, item, action } = take change
   @advance(at, edit out)
+  if @conflict(item, action) is some(conflict) { fail conflict }
   if action.is_urgent() { return @send_urgent(item, action, edit out) }
 
   @hold(item, action, Stamp { at, arrival: @arrivals })
@@ -46,6 +56,31 @@ pub fn Coalescer.advance(edit self, now: Time, edit out: List<Change>) {
 // Sends all that's still held, for when the input has ended.
 pub fn Coalescer.flush(edit self, edit out: List<Change>) {
   while not @timers.is_empty() { @fire_next_timer(edit out) }
+}
+
+// There's no copy of the catalog here, so this only finds what the held changes rule out.
+fn Coalescer.conflict(self, item: Item, action: Action) -> Conflict? {
+  // Below a new shop or product, only what has been created since can exist.
+  var is_below_new = false
+  for parent in parents(item) {
+    held = @held.get(parent)
+    if is_missing(held, is_below_new) { return :no_parent }
+    is_below_new = held is some(known) and known.is_created()
+  }
+
+  held = @held.get(item)
+  if action is :create(_) {
+    is_listed = held?.write is not none or @first_below(item) is not none
+    return if is_listed { :exists } else { none }
+  }
+
+  if is_missing(held, is_below_new) { return :no_item }
+  :update(update) = action else return none
+  if (try update.adjustment).before != (try held?.stock()) { :wrong_stock } else { none }
+}
+
+fn is_missing(held: read Held?, is_below_new: Bool) -> Bool {
+  if held is some(known) { known.is_deleted() } else { is_below_new }
 }
 
 // An urgent change is never merged, since a restock or a creation that's held could cancel it.

@@ -125,3 +125,15 @@ test "a change that follows a sellout gets a whole window" {
   expect output_of([on(0, "s/p", moved(2, 1)), on(1, "s/p", moved(1, 0)), on(5, "s/p", priced(1))])
     == [on(1, "s/p", moved(2, 1)), on(1, "s/p", moved(1, 0)), on(15, "s/p", priced(1))]
 }
+
+test "a change that contradicts what's held is refused" {
+  deleted = on(0, "s/p", :delete)
+  expect output_of([deleted, on(1, "s/p/v", created())]) fails :no_parent
+  expect output_of([on(0, "s", created()), on(1, "s/p/v", created())]) fails :no_parent
+  expect output_of([deleted, on(1, "s/p", each(priced(1), :delete, :takedown))]) fails :no_item
+  expect output_of([on(0, "s/p", created()), on(1, "s/p/v", priced(1))]) fails :no_item
+  expect output_of([on(0, "s/p", priced(1)), on(1, "s/p", created())]) fails :exists
+  expect output_of([on(0, "s/p/v", created()), on(1, "s/p", created())]) fails :exists
+  expect output_of([on(0, "s/p", created(5)), on(1, "s/p", moved(4, 0))]) fails :wrong_stock
+  expect output_of([on(0, "s/p", moved(9, 5)), on(1, "s/p", moved(4, 3))]) fails :wrong_stock
+}
