@@ -6,8 +6,10 @@ pub type Time = Int where it >= 0
 
 pub type Stock = Int where it >= 0
 
+pub type Id = Text where not it.is_empty(), "can't be empty"
+
 // The ids that lead to an item: [shop], [shop, product] or [shop, product, variant].
-pub type Item = List<Text> where 1 <= it.size <= 3
+pub type Item = List<Id> where 1 <= it.size <= 3
 
 // The filter never looks inside a field's value.
 pub type Fields = Map<Text, json.RawJson>

@@ -1,0 +1,111 @@
+// The stream's format, which is one JSON object a line. The output is valid input.
+import json { Json }
+import ./change { Action, Adjustment, Change, Fields, Id, Item, Listing, Stock, Time, Update }
+
+// A tick only moves the clock.
+pub type Event = tick(Time) | change(Change)
+
+pub data Malformed { reason: Text }
+
+type Op = create | update | delete | takedown | tick
+
+data Line {
+  at: Time,
+  op: Op,
+  shop: Id? = none,
+  product: Id? = none,
+  variant: Id? = none,
+  fields: Fields? = none,
+  change_by: Int? = none,
+  stock: Stock? = none,
+}
+
+// A null id mustn't read as a missing one, or the deletion of a variant could remove its product.
+Line is Json {
+  change_by as "by"
+  null_is_none = false
+}
+
+// An unknown member is refused, since it couldn't be merged and would otherwise be lost.
+pub fn parse(text: [u8]) -> Event {
+  line = json.decode_strict<Line>(text) catch e { fail Malformed { reason: e.public_message() } }
+  action: Action = match line.op {
+    :create => :create(listing_of(line))
+    :update => :update(update_of(line))
+    :delete => :delete
+    :takedown => :takedown
+    :tick => {
+      if line != Line { at: line.at, op: :tick } {
+        fail Malformed { reason: `a tick has only "at" and "op"` }
+      }
+
+      return :tick(line.at)
+    }
+  }
+
+  if action is :delete | :takedown and (line.fields is not none or has_stock(line)) {
+    fail Malformed { reason: `only a create or an update has "fields", "by" or "stock"` }
+  }
+
+  item = item_of(line)
+  if item.size == 1 and has_stock(line) { fail Malformed { reason: "a shop has no stock" } }
+  :change(Change { at: line.at, item, action })
+}
+
+fn has_stock(line: Line) -> Bool { line.change_by is not none or line.stock is not none }
+
+fn item_of(line: Line) -> Item {
+  match (line.shop, line.product, line.variant) {
+    (some(shop), none, none) => [shop]
+    (some(shop), some(product), none) => [shop, product]
+    (some(shop), some(product), some(variant)) => [shop, product, variant]
+    (some(_), none, some(_)) => fail Malformed { reason: `a variant needs its "product"` }
+    (none, _, _) => fail Malformed { reason: `a change needs its "shop"` }
+  }
+}
+
+fn listing_of(line: Line) -> Listing {
+  if line.change_by is not none { fail Malformed { reason: `a create can't have "by"` } }
+  Listing { fields: line.fields else Map(), stock: line.stock else 0 }
+}
+
+fn update_of(line: Line) -> Update {
+  Update { fields: line.fields else Map(), adjustment: adjustment_of(line) }
+}
+
+fn adjustment_of(line: Line) -> Adjustment? {
+  if not has_stock(line) { return none }
+  (some(change_by), some(after)) = (line.change_by, line.stock)
+    else fail Malformed { reason: `an adjustment needs both "by" and the "stock" that's left` }
+  if after.checked_sub(change_by) is some(before) and before >= 0 {
+    return Adjustment { before, after }
+  }
+
+  fail Malformed { reason: `no earlier stock could change by "by" and leave this "stock"` }
+}
+
+pub fn format(take change: Change) -> Text {
+  Change { at, item, action } = take change
+  line = Line { at, op: :delete, shop: item[0], product: item.get(1), variant: item.get(2) }
+  json.encode(match take action {
+    :create(listing) => Line {
+      ..line,
+      op: :create,
+      fields: unless_empty(listing.fields),
+      stock: if item.size == 3 or listing.stock > 0 { listing.stock } else { none },
+    }
+    :update(update) => Line {
+      ..line,
+      op: :update,
+      change_by: update.adjustment.map(stock => stock.after - stock.before),
+      stock: update.adjustment?.after,
+      fields: unless_empty(update.fields),
+    }
+    :delete => line
+    :takedown => Line { ..line, op: :takedown }
+  })
+}
+
+fn unless_empty(take fields: Fields) -> Fields? {
+  if fields.is_empty() { none } else { fields }
+}

@@ -1,0 +1,76 @@
+fn reformatted(text: Str) -> Text {
+  :change(change) = parse(text) else panic("expected a change")
+  format(change)
+}
+
+fn problem(members: Str) -> Text {
+  _ = parse("\{{members}}") catch e { return e.reason }
+  "no problem"
+}
+
+test "each kind of line is written as it was read" {
+  text = each(
+    `{"at":0,"op":"create","shop":"toko"}`,
+    `{"at":1,"op":"create","shop":"s","product":"p","fields":{"nama":"Kopi ☕"},"stock":4}`,
+    `{"at":2,"op":"create","shop":"s","product":"p","variant":"v","stock":0}`,
+    `{"at":3,"op":"update","shop":"s","fields":{"n":1.10e400,"tags":[{"a":1}],"promo":null}}`,
+    `{"at":4,"op":"update","shop":"s","product":"p","by":-9223372036854775807,"stock":0}`,
+    `{"at":5,"op":"delete","shop":"a/b\n"}`,
+    `{"at":9223372036854775807,"op":"takedown","shop":"s","product":"p"}`,
+  )
+  expect reformatted(text) == text
+}
+
+expect reformatted("\{\"at\":1,\"op\":\"create\",\"shop\":\"s\",\"fields\":\{\"a\":[\t\r1]}}")
+  == `{"at":1,"op":"create","shop":"s","fields":{"a":[1]}}`
+
+expect parse(`{"op":"tick","at":7}`) == :tick(7)
+
+test "an adjustment gives the stock before and after" {
+  adjustment = Adjustment { before: 5, after: 3 }
+  action: Action = :update(Update { fields: Map(), adjustment })
+  expect parse(`{"at":1,"op":"update","shop":"s","product":"p","by":-2,"stock":3}`)
+    == :change(Change { at: 1, item: ["s", "p"], action })
+}
+
+test "a line that's wrong is refused with the reason" {
+  expect problem(`"op":"tick"`) == `"at": is needed`
+  expect problem(`"at":-1,"op":"tick"`).contains("at")
+  expect problem(`"at":1,"op":"rename"`).contains("op")
+  expect problem(`"at":1,"op":"delete","shop":""`).contains("can't be empty")
+  expect problem(`"at":1,"op":"delete","shop":"s","prodcut":"p"`).contains("prodcut")
+  expect problem(`"at":1,"op":"tick","shop":"s"`).contains("a tick has only")
+  expect problem(`"at":1,"op":"delete"`).contains(`needs its "shop"`)
+  expect problem(`"at":1,"op":"delete","shop":"s","variant":"v"`).contains(`needs its "product"`)
+  expect problem(`"at":1,"op":"delete","shop":"s","fields":{}`).contains("only a create")
+  expect problem(`"at":1,"op":"create","shop":"s","stock":1`) == "a shop has no stock"
+}
+
+test "a null id is refused, and not taken to mean the whole product" {
+  expect problem(`"at":1,"op":"delete","shop":"s","product":"p","variant":null`).contains("variant")
+}
+
+test "stock that can't be right is refused" {
+  product = `"at":1,"shop":"s","product":"p",`
+  expect problem(product + `"op":"create","by":1`).contains(`can't have "by"`)
+  expect problem(product + `"op":"create","stock":-1`).contains("stock")
+  expect problem(product + `"op":"update",` + each(`"by":1`, `"stock":1`)).contains("needs both")
+  expect problem(product + `"op":"update","stock":1,"by":` + each("2", "-9223372036854775808"))
+    .contains("no earlier stock")
+}
+
+test "a damaged line is read or refused, and what's read can be written" (
+  position: u8,
+  new_byte: u8?,
+) {
+  var text = copy `{"at":4,"op":"update","shop":"s","product":"p","fields":{"a":[1]},"by":-2,"stock":0}`.bytes
+  index = Int(position) % text.size
+  if new_byte is some(byte) { text[index] = byte } else { text.truncate(index) }
+  event = parse(text) catch Malformed(_) { return }
+  :change(change) = event else return
+  written = format(change)
+  expect reformatted(written) == written
+
+  // The writer drops the whitespace inside a field's value.
+  if not (new_byte is some(byte) and byte.is_space()) { expect parse(written) == event }
+}
