@@ -20,4 +20,5 @@ The spec is a brief, so these were decided here.
 4. Sellouts and takedowns go out at once, after the earlier changes that they depend on.
 5. A burst of changes to one item goes out as its net effect, and something created and deleted
    within the window vanishes altogether.
-6. Nothing that's held is lost when the input ends or turns out to be bad.
+6. Nothing that's held is lost when the input ends or turns out to be bad, or when the filter is
+   asked to stop.

@@ -1,6 +1,7 @@
 // coalesce [--window TIME] [FILE]
 import cli
 import io
+import sockets
 import system
 import ./change { Change }
 import ./coalescer { Coalescer, Conflict }
@@ -42,6 +43,10 @@ fn pass_input(file: cli.FileOrDash?, edit coalescer: Coalescer, edit out: List<C
     return match e {
       Malformed(problem) => Stop { exit_code: 1, reason: "line {number}: {problem.reason}" }
       Conflict(conflict) => Stop { exit_code: 1, reason: "line {number}: {conflict.message}" }
+      io.Error { reason: :canceled, .. } => Stop {
+        exit_code: 2,
+        reason: "stopped after line {number}",
+      }
       io.Error(problem) => Stop { exit_code: 2, reason: "{problem}" }
     }
   }
@@ -49,19 +54,28 @@ fn pass_input(file: cli.FileOrDash?, edit coalescer: Coalescer, edit out: List<C
   none
 }
 
-fn run(options: Options) -> u8 {
+fn run(options: Options) -> Stop? {
   var coalescer = Coalescer(options.window.ms()), out = List<Change>()
   stop = pass_input(options.file, edit coalescer, edit out)
 
   // However the input ended, the output has to add up to all the lines that were accepted.
   coalescer.flush(edit out)
   print_all(out)
+  stop
+}
 
+fn report(stop: Stop?) -> u8 {
   Stop { exit_code, reason } = stop else return 0
   io.report(exit_code, "coalesce: {system.unquoted_line(reason)}")
 }
 
 fn main() -> u8 {
   options = cli.read<Options>("coalesce") catch e { return cli.report(e) }
-  run(options)
+
+  // A signal cancels the read, so `run` still sends what's held. A slow reader gets time to take
+  // it.
+  (stop, received) = sockets.until_signal([:int, :term, :hup], 1h, () => run(options))
+  exit_code = if received is some(:pipe) { 0 } else { report(stop) }  // `| head` isn't an error.
+  if received is some(signal) { Signals.exit_with_signal(signal) }
+  exit_code
 }

@@ -78,3 +78,25 @@ test "a sellout or a tick is answered while the input is still open" with scenar
     expect process.wait_for_exit(1s) == 0
   })
 }
+
+test "a signal sends what's held, and says how far the input was read" with scenarios {
+  with_tool(() => {
+    process = start_command("")
+    process.type_text(sale(0, 4) + sale(1, 3) + `{"at":2,"op":"del`)
+    expect process.wait_for_exit(1s) is none
+
+    process.signal(:term)
+    expect process.wait_for_exit(1s) == 143
+    expect process.stdout() == adjustment(1, -2, 3)
+    expect process.stderr() == "coalesce: stopped after line 2\n"
+  })
+}
+
+test "a reader that goes away ends the tool quietly with 141" with scenarios {
+  with_tool(() => {
+    process = start_command("")
+    process.close_output()
+    process.type_text(sale(0, 0))
+    expect process.wait_for_exit(1m) == 141 and process.stderr() == ""
+  })
+}
