@@ -1,5 +1,6 @@
 // The net effect of the changes that are waiting for one item.
 import ./change { Action, Listing, Stock, Time, Update }
+import ./meaning { State, applied }
 
 // When a change was made. Changes from the same millisecond are ordered by their arrival.
 pub data Stamp { at: Time, arrival: Int }
@@ -14,6 +15,26 @@ pub data Write { since: Stamp, contents: Contents }
 // If there are both, the deletion came first. They keep separate stamps so that an item that's
 // listed again gets a whole window of its own, in which it may still vanish.
 pub type Held { pub readonly deletion: Stamp? = none, pub readonly write: Write? = none }
+
+// What the item's field `name` and its stock would be if these changes went out.
+pub spec fn Held.effect(self, start: State, name: Text) -> State {
+  cleared = if @deletion is none { start } else { applied(start, :delete, name) }
+  match @write?.contents {
+    some(:created(listing)) => applied(cleared, :create(listing), name)
+    some(:updated(update)) => applied(cleared, :update(update), name)
+    none => cleared
+  }
+}
+
+// Whether `after` does just what `before` and then `action` would, wherever that makes sense.
+spec fn adds_up(before: Held, action: Action, after: Held) -> Bool {
+  every start: State {
+    every name: Text {
+      expected = applied(before.effect(start, name), action, name)
+      expected is :broken or after.effect(start, name) == expected
+    }
+  }
+}
 
 pub fn Held.new() -> Held { Held {} }
 
@@ -37,10 +58,18 @@ pub fn Held.earliest(self) -> Stamp? {
 }
 
 pub fn Held.create(edit self, stamp: Stamp, take listing: Listing) {
+  claim adds_up(old self, :create(old listing), self)
+  claim @write?.since == stamp and @deletion == old @deletion
+
   @write = Write { since: stamp, contents: :created(listing) }
 }
 
 pub fn Held.update(edit self, stamp: Stamp, take update: Update) {
+  claim adds_up(old self, :update(old update), self)
+
+  // Merging never puts a change off.
+  claim @write?.since == min(stamp, (old @write)?.since else stamp) and @deletion == old @deletion
+
   edit write = @write else {
     @write = Write { since: stamp, contents: :updated(update) }
     return
@@ -55,6 +84,11 @@ pub fn Held.update(edit self, stamp: Stamp, take update: Update) {
 
 // A deletion cancels a creation. It replaces an update, and then has to go out when that was due.
 pub fn Held.delete(edit self, stamp: Stamp) {
+  claim adds_up(old self, :delete, self)
+
+  // An item that was created and deleted leaves no trace.
+  claim if (old self).is_created() { @write is none and @deletion == old @deletion }
+
   if not @is_created() { @deletion = min(stamp, @earliest() else stamp) }
   @write = none
 }
@@ -64,6 +98,16 @@ pub fn Held.clear_deletion(edit self) { @deletion = none }
 
 // What has to go out, in order.
 pub fn Held.into_actions(take self) -> List<Action> {
+  claim result.size <= 2
+  claim every start: State {
+    every name: Text {
+      expected = (old self).effect(start, name)
+      first = if result.size < 1 { start } else { applied(start, result[0], name) }
+      last = if result.size < 2 { first } else { applied(first, result[1], name) }
+      expected is :broken or last == expected
+    }
+  }
+
   var actions = List<Action>()
   if @deletion is not none { actions.push(:delete) }
   write = take @write else return actions
