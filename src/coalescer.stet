@@ -25,11 +25,39 @@ pub type Coalescer {
   held: SortedMap<Item, Held> = SortedMap.new(),  // Sorted, so what's below an item follows it.
   timers: Heap<Timer> = Heap(),
 }
+  claim @held.is_valid() and is_heap(@timers.items(), is_sooner)
+  // Nothing that's held can be forgotten.
+  claim every entry in @held.entries() {
+    has_timer(@timers.items(), entry.key, entry.value.deletion)
+      and has_timer(@timers.items(), entry.key, entry.value.write?.since)
+  }
+
+spec fn has_timer(timers: [Timer], item: Item, stamp: Stamp?) -> Bool {
+  if stamp is some(since) { timers.has(Timer { since, item }) } else { true }
+}
+
+spec fn is_sellout_or_takedown(action: Action) -> Bool {
+  :update(update) = action else return action is :takedown
+  update.adjustment is some(stock) and stock.after == 0 and stock.before != 0
+}
+
+// Whether all that's held is still within its window.
+spec fn Coalescer.is_on_time(self) -> Bool {
+  every entry in @held.entries() {
+    (if entry.value.deletion is some(since) { @clock < since.at + @window } else { true })
+      and (if entry.value.write is some(write) { @clock < write.since.at + @window } else { true })
+  }
+}
 
 pub fn Coalescer.new(window: Time) -> Coalescer { Coalescer { window } }
 
 // Fails with a Conflict, and then has only moved the clock.
 pub fn Coalescer.accept(edit self, take change: Change, edit out: List<Change>) {
+  claim @is_on_time() and @clock == max(old @clock, (old change).at) and @window == old @window
+  claim if succeeds and is_sellout_or_takedown((old change).action) {
+    out.last() == Change { ..old change, at: @clock }
+  }
+
   Change { at, item, action } = take change
   @advance(at, edit out)
   if @conflict(item, action) is some(conflict) { fail conflict }
@@ -44,6 +72,8 @@ pub fn Coalescer.accept(edit self, take change: Change, edit out: List<Change>) 
 
 // Moves the clock on to `now`, and sends what falls due on the way. The clock never goes back.
 pub fn Coalescer.advance(edit self, now: Time, edit out: List<Change>) {
+  claim @is_on_time() and @clock == max(old @clock, now) and @window == old @window
+
   target = max(@clock, now)
   while @timers.peek() is some(next) and next.since.at <= target - @window {
     @clock = max(@clock, next.since.at + @window)
@@ -55,6 +85,10 @@ pub fn Coalescer.advance(edit self, now: Time, edit out: List<Change>) {
 
 // Sends all that's still held, for when the input has ended.
 pub fn Coalescer.flush(edit self, edit out: List<Change>) {
+  claim every entry in @held.entries() {
+    entry.value.deletion is none and entry.value.write is none
+  }
+
   while not @timers.is_empty() { @fire_next_timer(edit out) }
 }
 
@@ -98,19 +132,24 @@ fn Coalescer.send_urgent(edit self, item: Item, take action: Action, edit out: L
 fn Coalescer.hold(edit self, item: Item, take action: Action, stamp: Stamp) {
   // A deletion stands in for the changes below it, so it can't wait any longer than they could.
   since = if action is :delete { min(stamp, @discard_below(item) else stamp) } else { stamp }
+  @merge(item, action, since)
+}
 
+fn Coalescer.merge(edit self, item: Item, take action: Action, since: Stamp) {
   edit held = @held.get_or_insert(item, Held())
-  match take action {
-    :create(listing) => held.create(since, listing)
-    :update(update) => held.update(since, update)
-    :delete => held.delete(since)
-    :takedown => panic("a takedown is never held")
-  }
-
+  prove has_timer(@timers.items(), item, held.deletion)
+  prove has_timer(@timers.items(), item, held.write?.since)
+  held.add(since, action)
+  prove @held.is_valid()
   if held.is_empty() {
     _ = @held.remove(item)
   } else if held.deletion == since or held.write?.since == since {
+    spec before = @timers.items()
     @timers.push(Timer { since, item }, is_sooner)
+    prove every timer in before { @timers.items().has(timer) }
+    prove has_timer(@timers.items(), item, since)
+    prove has_timer(@timers.items(), item, held.deletion)
+    prove has_timer(@timers.items(), item, held.write?.since)
   }
 }
 
@@ -121,6 +160,8 @@ fn Coalescer.first_below(self, item: Item) -> Item? {
 
 // Drops what's held below the item, and returns the earliest of its stamps.
 fn Coalescer.discard_below(edit self, item: Item) -> Stamp? {
+  claim identical(self, Coalescer { ..old self, held: @held })
+
   var earliest: Stamp? = none
   while @first_below(item) is some(below) {
     if @held.remove(below)?.earliest() is some(since) { earliest = min(since, earliest else since) }
@@ -130,7 +171,12 @@ fn Coalescer.discard_below(edit self, item: Item) -> Stamp? {
 }
 
 fn Coalescer.fire_next_timer(edit self, edit out: List<Change>) {
-  timer = @timers.pop(is_sooner) else return
+  timer = @timers.peek() else return
+  @send_due(timer, edit out)
+  _ = @timers.pop(is_sooner)
+}
+
+fn Coalescer.send_due(edit self, timer: Timer, edit out: List<Change>) {
   edit held = @held.get(timer.item) else return
   if held.write is some(write) and write.since <= timer.since {
     @release(timer.item, edit out)

@@ -57,14 +57,29 @@ pub fn Held.earliest(self) -> Stamp? {
   min(write.since, @deletion else write.since)
 }
 
-pub fn Held.create(edit self, stamp: Stamp, take listing: Listing) {
+pub fn Held.add(edit self, stamp: Stamp, take action: Action) {
+  claim adds_up(old self, old action, self)
+
+  // No stamp is made up.
+  claim @write is none or @write?.since == stamp or @write?.since == (old @write)?.since
+  claim @deletion == stamp or @deletion == old @deletion or @deletion == (old @write)?.since
+
+  match take action {
+    :create(listing) => @create(stamp, listing)
+    :update(update) => @update(stamp, update)
+    :delete => @delete(stamp)
+    :takedown => panic("a takedown is never held")
+  }
+}
+
+fn Held.create(edit self, stamp: Stamp, take listing: Listing) {
   claim adds_up(old self, :create(old listing), self)
   claim @write?.since == stamp and @deletion == old @deletion
 
   @write = Write { since: stamp, contents: :created(listing) }
 }
 
-pub fn Held.update(edit self, stamp: Stamp, take update: Update) {
+fn Held.update(edit self, stamp: Stamp, take update: Update) {
   claim adds_up(old self, :update(old update), self)
 
   // Merging never puts a change off.
@@ -83,11 +98,16 @@ pub fn Held.update(edit self, stamp: Stamp, take update: Update) {
 }
 
 // A deletion cancels a creation. It replaces an update, and then has to go out when that was due.
-pub fn Held.delete(edit self, stamp: Stamp) {
+fn Held.delete(edit self, stamp: Stamp) {
   claim adds_up(old self, :delete, self)
 
   // An item that was created and deleted leaves no trace.
   claim if (old self).is_created() { @write is none and @deletion == old @deletion }
+
+  // Merging never puts a change off.
+  claim if not (old self).is_created() {
+    @deletion is some(since) and since <= stamp and since <= ((old @write)?.since else stamp)
+  }
 
   if not @is_created() { @deletion = min(stamp, @earliest() else stamp) }
   @write = none

@@ -1,4 +1,6 @@
 // coalesce [--window TIME] [FILE]
+must only panic explicitly
+
 import cli
 import io
 import sockets
