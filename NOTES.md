@@ -22,3 +22,21 @@ The spec is a brief, so these were decided here.
    within the window vanishes altogether.
 6. Nothing that's held is lost when the input ends or turns out to be bad, or when the filter is
    asked to stop.
+
+## Other rules
+- The window runs from an item's first held change, and later ones don't extend it. A change made at
+  `t` goes out when the clock reaches `t` + window, before a line with that time is handled.
+- Changes go out in the order of their times, and then of their arrival, unless they're pulled along.
+- A line that's stamped before the clock is accepted, and its window runs from its own stamp. So
+  after one stamp from far in the future, changes pass unmerged, with that stamp, and aren't stuck.
+- Changes are merged in the order of their lines, whatever their stamps.
+- A sellout pulls along its item's held changes and its parents' held creations, but not their edits.
+  A restock waits like any other change, and creating an item with no stock isn't a sellout.
+- A creation that has been pulled along can no longer vanish.
+- A deletion or a takedown drops the held edits of its item, and all that's held below it. A deletion
+  then goes out when the earliest of those was due.
+- An item that's deleted and created again goes out as both, so that its old fields and variants go.
+- Adjustments that cancel out send nothing. A field that's set back to its old value is still sent.
+- A field's value is replaced whole, and null is passed on like any other value.
+- Blank lines are skipped. An unknown member, or a null outside `fields`, makes a line malformed.
+- The window is rounded down to whole milliseconds, and with `0s` nothing is held.

@@ -28,7 +28,7 @@ Line is Json {
 
 // An unknown member is refused, since it couldn't be merged and would otherwise be lost.
 pub fn parse(text: [u8]) -> Event {
-  line = json.decode_strict<Line>(text) catch e { fail Malformed { reason: e.public_message() } }
+  line = json.decode_strict<Line>(text) catch e { fail malformed_json(e) }
   action: Action = match line.op {
     :create => :create(listing_of(line))
     :update => :update(update_of(line))
@@ -50,6 +50,11 @@ pub fn parse(text: [u8]) -> Event {
   item = item_of(line)
   if item.size == 1 and has_stock(line) { fail Malformed { reason: "a shop has no stock" } }
   :change(Change { at: line.at, item, action })
+}
+
+// The reader sees one line at a time, so the line number that it gives would mislead.
+fn malformed_json(error: json.Error) -> Malformed {
+  Malformed { reason: error.public_message().replace(": line 1: ", ": ") }
 }
 
 fn has_stock(line: Line) -> Bool { line.change_by is not none or line.stock is not none }

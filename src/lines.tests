@@ -38,7 +38,9 @@ test "a line that's wrong is refused with the reason" {
   expect problem(`"at":-1,"op":"tick"`).contains("at")
   expect problem(`"at":1,"op":"rename"`).contains("op")
   expect problem(`"at":1,"op":"delete","shop":""`).contains("can't be empty")
-  expect problem(`"at":1,"op":"delete","shop":"s","prodcut":"p"`).contains("prodcut")
+  expect problem(`"at":1,"op":"delete","shop":"s","prodcut":"p"`).contains("Did you mean product?")
+  expect problem(`"at":1,"op":"delete","shop":"s","x y":"p"`)
+    == `"x y": the name at column 34 isn't allowed here`
   expect problem(`"at":1,"op":"tick","shop":"s"`).contains("a tick has only")
   expect problem(`"at":1,"op":"delete"`).contains(`needs its "shop"`)
   expect problem(`"at":1,"op":"delete","shop":"s","variant":"v"`).contains(`needs its "product"`)

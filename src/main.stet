@@ -74,8 +74,7 @@ fn report(stop: Stop?) -> u8 {
 fn main() -> u8 {
   options = cli.read<Options>("coalesce") catch e { return cli.report(e) }
 
-  // A signal cancels the read, so `run` still sends what's held. A slow reader gets time to take
-  // it.
+  // A signal cancels the read, so `run` still sends what's held. The hour is for a slow reader.
   (stop, received) = sockets.until_signal([:int, :term, :hup], 1h, () => run(options))
   exit_code = if received is some(:pipe) { 0 } else { report(stop) }  // `| head` isn't an error.
   if received is some(signal) { Signals.exit_with_signal(signal) }
