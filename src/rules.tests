@@ -3,75 +3,9 @@
 import json
 import random
 import ./catalog { Catalog }
-import ./change { Action, Adjustment, Change, Fields, Item, Listing, Time, Update }
+import ./change { Change, Item, Time }
 import ./coalescer { Coalescer }
-
-// There are few items, so that changes often meet. One shop's id begins with the other's.
-table Place    | path: Str {
-  shop         | "a"
-  product      | "a/p"
-  variant      | "a/p/x"
-  sibling      | "a/p/y"
-  next_product | "a/q"
-  next_variant | "a/q/x"
-  next_shop    | "ab"
-  far_product  | "ab/p"
-}
-
-fn Place.item(self) -> Item { @path.split('/').map(id => copy id) }
-
-type Move = rename | reprice | restock | sell | sell_and_reprice | delete | takedown
-type Small = Int where 0 <= it <= 6
-
-data Step { place: Place, move: Move, wait: Small, lateness: Small }
-data History { start: Catalog, changes: List<Change> }
-
-// Each value is the number of the change that set it, so no two are alike.
-fn field(name: Str, number: Int) -> Fields { Map.of_pairs([(copy name, json.encode_raw(number))]) }
-
-fn action_for(move: Move, stock: Int, number: Int) -> Action {
-  sale = Adjustment { before: stock, after: max(stock - 1, 0) }
-  restock = Adjustment { before: stock, after: stock + 1 }
-  match move {
-    :rename => :update(Update { fields: field("name", number), adjustment: none })
-    :reprice => :update(Update { fields: field("price", number), adjustment: none })
-    :restock => :update(Update { fields: Map(), adjustment: restock })
-    :sell => :update(Update { fields: Map(), adjustment: sale })
-    :sell_and_reprice => :update(Update { fields: field("price", number), adjustment: sale })
-    :delete => :delete
-    :takedown => :takedown
-  }
-}
-
-// A step whose item doesn't exist creates it instead, or its first missing parent.
-fn history_of(steps: [Step]) -> History {
-  var start = Catalog {}
-  for place in Place.all[..5] {
-    start.listings[place.item()] = Listing { fields: Map(), stock: 2 }
-  }
-
-  var catalog = copy start, changes = List<Change>(), now = 10
-  for number, step in steps {
-    now += step.wait
-    var item = step.place.item()
-    while item.size > 1 and not catalog.listings.has(copy item[..item.size - 1]) { _ = item.pop() }
-    action: Action = match catalog.listings.get(item) {
-      some(listing) => action_for(step.move, listing.stock, number)
-      none => :create(Listing { fields: field("born", number), stock: number % 3 })
-    }
-
-    change = Change { at: now - step.lateness, item, action }
-    catalog.apply(change)
-    changes.push(change)
-  }
-
-  History { start, changes }
-}
-
-fn is_sellout_or_takedown(change: Change) -> Bool {
-  :update(update) = change.action else return change.action is :takedown
-  update.adjustment is some(stock) and stock.after == 0 and stock.before != 0
-}
+import ./histories { History, Move, Place, Small, Step, history_of, is_sellout_or_takedown }
 
 // Whether the index shows the item as it once was, and no change to it since then is due.
 // `past[n]` is the catalog after n changes.
@@ -170,16 +104,29 @@ test "long and busy histories keep the rules" {
   window = each(0, 1, 3, 8, 25, 1000)
   var rng = random.new(1)
   for _ in 0..60 {
-    steps = List.filled_by(80, _ => Step {
-      place: Place.all[rng.below(Place.all.size)],
-      move: Move.all[rng.below(Move.all.size)],
-      wait: rng.below(2),
-      lateness: if rng.below(5) == 0 { rng.below(7) } else { 0 },
-    })
-
+    steps = histories.busy_steps(edit rng, 80)
     check_rules(history_of(steps), window)
     check_merging(history_of(steps.map(calmed)), window)
   }
+}
+
+test "a history of many items with odd ids leaves the same catalog" {
+  window = each(40, 5000)
+  var rng = random.new(window)
+  history = histories.wide_history(edit rng, 4000)
+  var coalescer = Coalescer(window), out = List<Change>()
+  var catalog = copy history.start, index = copy history.start
+  for change in history.changes {
+    catalog.apply(change)
+    coalescer.accept(change, edit out)
+  }
+
+  coalescer.flush(edit out)
+  for sent in out { index.apply(sent) }
+  expect index == catalog
+
+  // A SortedMap keeps 512 entries to a block, and this has to fill more than one.
+  expect catalog.listings.size > 600
 }
 
 test "ticks change when output is written, but not what it says" (
