@@ -52,8 +52,71 @@ fn check_rules(history: History, window: Time) {
   expect index == past.last()
 }
 
-// Rule 5, for a history that's in order and has nothing urgent to pull changes along.
+fn is_at_or_below(change: Change, top: Item) -> Bool {
+  change.item.first_items(top.size) == top[..]
+}
+
+// Rule 5, on vanishing. A creation whose item is gone again reaches the index only if something at
+// or below that item was urgent or fell due while it lived.
+fn check_vanishing(history: History, window: Time) {
+  var coalescer = Coalescer(window), out = List<Change>()
+  for change in history.changes { coalescer.accept(change, edit out) }
+  coalescer.flush(edit out)
+
+  for start, creation in history.changes {
+    born = birth(creation) else continue
+    later = history.changes[start..]
+    life = later.find_where(change => {
+      change.action is :delete | :takedown and is_at_or_below(creation, change.item)
+    }) else continue
+
+    clock = history.changes[..start + life + 1].map(change => change.at).max() else 0
+    may_appear = (later[life].action is :takedown and later[life].item == creation.item)
+      or later[..life].any(change => {
+        is_at_or_below(change, creation.item)
+          and (is_sellout_or_takedown(change) or change.at + window <= clock)
+      })
+
+    expect may_appear or not out.any(sent => birth(sent) == born)
+  }
+}
+
+// Rule 5, on merging. An update goes out only for a sellout, or when a change that has come since
+// the item's last line is due. A line leaves none of its item's changes behind.
 fn check_merging(history: History, window: Time) {
+  var coalescer = Coalescer(window), catalog = copy history.start, index = copy history.start
+  var unsent = List<Change>()
+  for change in history.changes {
+    // What falls due before the change is checked apart from what the change causes.
+    for is_handled in [false, true] {
+      var out = List<Change>()
+      if is_handled {
+        coalescer.accept(change, edit out)
+        catalog.apply(change)
+        unsent.push(change)
+      } else {
+        coalescer.advance(change.at, edit out)
+      }
+
+      for sent in out { index.apply(sent) }
+      for sent in out {
+        if sent.action is :delete | :takedown { continue }
+        expect index.listings.get(sent.item) == catalog.listings.get(sent.item)
+        if sent.action is :update(_) and not is_sellout_or_takedown(sent) {
+          expect unsent.any(waiting => {
+            waiting.item == sent.item
+              and (is_sellout_or_takedown(waiting) or waiting.at + window <= sent.at)
+          })
+        }
+
+        unsent.retain(waiting => waiting.item != sent.item)
+      }
+    }
+  }
+}
+
+// Rule 5 has no exceptions in a history that's in order and has nothing urgent.
+fn check_calm_merging(history: History, window: Time) {
   var coalescer = Coalescer(window), out = List<Change>(), catalog = history.start
   var creations = List<Change>(), short_lived = List<json.RawJson>()
   for change in history.changes {
@@ -95,19 +158,20 @@ fn calmed(step: Step) -> Step {
   Step { ..step, move, lateness: 0 }
 }
 
-test "every history keeps the rules" (steps: List<Step>, window: u8) {
-  check_rules(history_of(steps), window)
-  check_merging(history_of(steps.map(calmed)), window)
+fn check_all(steps: [Step], window: Time) {
+  history = history_of(steps)
+  check_rules(history, window)
+  check_vanishing(history, window)
+  check_merging(history, window)
+  check_calm_merging(history_of(steps.map(calmed)), window)
 }
+
+test "every history keeps the rules" (steps: List<Step>, window: u8) { check_all(steps, window) }
 
 test "long and busy histories keep the rules" {
   window = each(0, 1, 3, 8, 25, 1000)
   var rng = random.new(1)
-  for _ in 0..60 {
-    steps = histories.busy_steps(edit rng, 80)
-    check_rules(history_of(steps), window)
-    check_merging(history_of(steps.map(calmed)), window)
-  }
+  for _ in 0..60 { check_all(histories.busy_steps(edit rng, 80), window) }
 }
 
 test "a history of many items with odd ids leaves the same catalog" {
