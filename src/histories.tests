@@ -94,3 +94,7 @@ pub fn is_sellout_or_takedown(change: Change) -> Bool {
   :update(update) = change.action else return change.action is :takedown
   update.adjustment is some(stock) and stock.after == 0 and stock.before != 0
 }
+
+pub fn is_at_or_below(change: Change, top: Item) -> Bool {
+  change.item.first_items(top.size) == top[..]
+}

@@ -5,7 +5,10 @@ import random
 import ./catalog { Catalog }
 import ./change { Change, Item, Time }
 import ./coalescer { Coalescer }
-import ./histories { History, Move, Place, Small, Step, history_of, is_sellout_or_takedown }
+import ./histories {
+  History, Move, Place, Small, Step, history_of, is_at_or_below, is_sellout_or_takedown,
+}
+import ./model { Model }
 
 // Whether the index shows the item as it once was, and no change to it since then is due.
 // `past[n]` is the catalog after n changes.
@@ -50,10 +53,6 @@ fn check_rules(history: History, window: Time) {
   coalescer.flush(edit rest)
   for sent in rest { index.apply(sent) }
   expect index == past.last()
-}
-
-fn is_at_or_below(change: Change, top: Item) -> Bool {
-  change.item.first_items(top.size) == top[..]
 }
 
 // Rule 5, on vanishing. A creation whose item is gone again reaches the index only if something at
@@ -158,12 +157,28 @@ fn calmed(step: Step) -> Step {
   Step { ..step, move, lateness: 0 }
 }
 
+// Each change is refused or not, and each line goes out, just as the model has it.
+fn check_against_model(changes: [Change], window: Time) {
+  var coalescer = Coalescer(window), out = List<Change>(), model = Model(window)
+  for change in changes {
+    var is_accepted = true
+    coalescer.accept(change, edit out) catch _ { is_accepted = false }
+    expect is_accepted == model.accept(change)
+    expect out.size == model.out.size
+  }
+
+  coalescer.flush(edit out)
+  model.flush()
+  expect out == model.out
+}
+
 fn check_all(steps: [Step], window: Time) {
   history = history_of(steps)
   check_rules(history, window)
   check_vanishing(history, window)
   check_merging(history, window)
   check_calm_merging(history_of(steps.map(calmed)), window)
+  check_against_model(history.changes, window)
 }
 
 test "every history keeps the rules" (steps: List<Step>, window: u8) { check_all(steps, window) }
@@ -172,6 +187,19 @@ test "long and busy histories keep the rules" {
   window = each(0, 1, 3, 8, 25, 1000)
   var rng = random.new(1)
   for _ in 0..60 { check_all(histories.busy_steps(edit rng, 80), window) }
+}
+
+test "a history with lines lost or repeated is refused just where what's held rules it out" {
+  window = each(0, 3, 8, 25, 1000)
+  var rng = random.new(2)
+  for _ in 0..60 {
+    var changes = List<Change>()
+    for change in history_of(histories.busy_steps(edit rng, 80)).changes {
+      for _ in 0..[0, 1, 1, 1, 2][rng.below(5)] { changes.push(change) }
+    }
+
+    check_against_model(changes, window)
+  }
 }
 
 test "a history of many items with odd ids leaves the same catalog" {
@@ -188,6 +216,7 @@ test "a history of many items with odd ids leaves the same catalog" {
   coalescer.flush(edit out)
   for sent in out { index.apply(sent) }
   expect index == catalog
+  check_against_model(history.changes[..400], window)
 
   // A SortedMap keeps 512 entries to a block, and this has to fill more than one.
   expect catalog.listings.size > 600
