@@ -1,5 +1,11 @@
 // These tests run the real main on a simulated machine.
+import json
+import random
+import unix
 import server/scenarios { CommandResult, becomes_true, run_command, start_command }
+import ./change { Action, Fields, Listing, Time, Update }
+import ./histories { Step, history_of }
+import ./model { Model }
 
 fn with_tool(scene: fn()) {
   scenarios.run(main, autostart: false, files: [("in", sale(0, 4) + sale(4999, 3))], scene)
@@ -98,5 +104,133 @@ test "a reader that goes away ends the tool quietly with 141" with scenarios {
     process.close_output()
     process.type_text(sale(0, 0))
     expect process.wait_for_exit(1m) == 141 and process.stderr() == ""
+  })
+}
+
+// The format in README.md, written without src/lines.stet.
+fn line_of(change: Change) -> Text {
+  (op, members) = match change.action {
+    :create(listing) => {
+      has_stock = change.item.size == 3 or listing.stock != 0
+      stock = if has_stock { ",\"stock\":{listing.stock}" } else { "" }
+      ("create", fields_member(listing.fields) + stock)
+    }
+    :update(update) => {
+      stock = update.adjustment.map(moved => {
+        ",\"by\":{moved.after - moved.before},\"stock\":{moved.after}"
+      })
+
+      ("update", fields_member(update.fields) + (stock else ""))
+    }
+    :delete => ("delete", "")
+    :takedown => ("takedown", "")
+  }
+
+  var line = "\{\"at\":{change.at},\"op\":\"{op}\""
+  for level, id in change.item {
+    line.add(",\"{["shop", "product", "variant"][level]}\":{json.encode(id)}")
+  }
+
+  line + members + "}\n"
+}
+
+fn fields_member(fields: Fields) -> Text {
+  if fields.is_empty() { "" } else { `,"fields":` + json.encode(fields) }
+}
+
+// The generator gives stock to shops too, which no line can.
+fn without_shop_stock(change: Change) -> Change {
+  if change.item.size > 1 { return change }
+  action: Action = match change.action {
+    :create(listing) => :create(Listing { ..listing, stock: 0 })
+    :update(update) => :update(Update { ..update, adjustment: none })
+    :delete | :takedown => change.action
+  }
+
+  Change { ..change, action }
+}
+
+// Writes the changes with some ticks and blank lines among them, and gives them to the model too.
+fn input_of(changes: [Change], edit model: Model) -> Text {
+  var input = ""
+  for n, change in changes.map(without_shop_stock) {
+    input.add(line_of(change))
+    expect model.accept(change)
+    if n % 7 == 3 { input.add(" \r\n") }
+    if n % 5 == 4 {
+      input.add("\{\"op\":\"tick\",\"at\":{change.at + 2}}\r\n")
+      model.advance(change.at + 2)
+    }
+  }
+
+  input
+}
+
+fn rest_of(take model: Model) -> Text {
+  model.flush()
+  model.out.map(line_of).join("")
+}
+
+type Ending = clean | cut_short | unknown_member | shop_with_stock | contradiction
+
+// A malformed line doesn't move the clock, though a contradictory one does.
+fn check_run(changes: [Change], window: Time, ending: Ending) {
+  var model = Model(window), input = input_of(changes, edit model)
+  at = (changes.last()?.at else 0) + 2
+  match ending {
+    :clean => {
+      expect run_command("-w {window}ms", input: input) == CommandResult { stdout: rest_of(model) }
+      return
+    }
+    :cut_short => input.add(`{"at":9000,"op":"delete","shop":"a"` + "\n")
+    :unknown_member => input.add(`{"at":9000,"op":"delete","shop":"a","prodcut":"p"}` + "\n")
+    :shop_with_stock => input.add(`{"at":9000,"op":"create","shop":"z","stock":1}` + "\n")
+    :contradiction => {
+      // With no window nothing is held, so nothing can be contradicted.
+      if window == 0 { return }
+      deletion = Change { at: at + 9, item: ["z"], action: :delete }
+      again = Change { ..deletion, at: deletion.at + window - 1 }
+      input.add(line_of(deletion) + line_of(again))
+      expect model.accept(deletion) and not model.accept(again)
+    }
+  }
+
+  // Nothing after the bad line is read, however urgent.
+  after = line_of(Change { at, item: ["y"], action: :takedown })
+  outcome = run_command("-w {window}ms", input: input + after)
+  expect outcome.exit_code == 1 and outcome.stdout == rest_of(model)
+  expect outcome.stderr.starts_with("coalesce: line {input.count("\n")}: ")
+}
+
+test "any history comes out as the model has it, up to a bad line" (
+  steps: List<Step>,
+  window: u8,
+  ending: Ending,
+) with scenarios {
+  with_tool(() => check_run(history_of(steps).changes, window, ending))
+}
+
+test "long histories come out as the model has them, up to a bad line" with scenarios {
+  (window, ending) = (each(0, 4, 25), each(Ending.all))
+  var rng = random.new(window)
+  busy = history_of(histories.busy_steps(edit rng, 150))
+  wide = histories.wide_history(edit rng, 150)
+  with_tool(() => for history in [busy, wide] { check_run(history.changes, window, ending) })
+}
+
+test "each signal sends all that's held of a long history" with scenarios {
+  (signal, exit_code) =
+    each((unix.SignalKind.hup, 129), (unix.SignalKind.int, 130), (unix.SignalKind.term, 143))
+  var rng = random.new(exit_code), model = Model(25)
+  input = input_of(histories.wide_history(edit rng, 150).changes, edit model)
+  with_tool(() => {
+    process = start_command("-w 25ms")
+    process.type_text(input)
+    expect process.wait_for_exit(1s) is none
+    expect process.stdout() == model.out.map(line_of).join("")
+
+    process.signal(signal)
+    expect process.wait_for_exit(1s) == exit_code and process.stdout() == rest_of(model)
+    expect process.stderr() == "coalesce: stopped after line {input.count("\n")}\n"
   })
 }
