@@ -1,8 +1,11 @@
 // Holds changes for a window, and decides when each goes out. Whatever goes out is pushed on the
 // caller's `out`, stamped with the time at which it left.
+part proofs/coalescer
+
 import sorted { SortedMap }
 import ./change { Action, Change, Item, Time, is_within, parents }
-import ./held { Held, Stamp }
+import ./held { Held, Stamp, is_creation, is_restamped }
+import ./meaning { Branch, State, View, is_below }
 
 // A reminder to look at an item one window after `since`. It stays in the heap if its change goes
 // out early or vanishes, and then finds nothing to send.
@@ -26,10 +29,11 @@ pub type Coalescer {
   timers: Heap<Timer> = Heap(),
 }
   claim @held.is_valid() and is_heap(@timers.items(), is_sooner)
+  claim every item: Item { not (@held.get(item) is some(held) and held.is_empty()) }
   // Nothing that's held can be forgotten.
-  claim every entry in @held.entries() {
-    has_timer(@timers.items(), entry.key, entry.value.deletion)
-      and has_timer(@timers.items(), entry.key, entry.value.write?.since)
+  claim every item: Item {
+    has_timer(@timers.items(), item, @held.get(item)?.deletion)
+      and has_timer(@timers.items(), item, @held.get(item)?.write?.since)
   }
 
 spec fn has_timer(timers: [Timer], item: Item, stamp: Stamp?) -> Bool {
@@ -43,10 +47,24 @@ spec fn is_sellout_or_takedown(action: Action) -> Bool {
 
 // Whether all that's held is still within its window.
 spec fn Coalescer.is_on_time(self) -> Bool {
-  every entry in @held.entries() {
-    (if entry.value.deletion is some(since) { @clock < since.at + @window } else { true })
-      and (if entry.value.write is some(write) { @clock < write.since.at + @window } else { true })
+  every item: Item {
+    held = @held.get(item)
+    (if held?.deletion is some(since) { @clock < since.at + @window } else { true })
+      and (if held?.write is some(write) { @clock < write.since.at + @window } else { true })
   }
+}
+
+// One view of a run so far. The catalog began as `start`, and has had the `accepted` changes. The
+// `index` has had all that has been sent, apart from what's still in the caller's `out`.
+pub spec data Run { view: View, start: Branch, accepted: List<Change>, index: Branch }
+
+pub spec fn Run.catalog(self) -> Branch { @start.after_all(@accepted, @view) }
+
+pub spec fn Run.then(self, change: Change) -> Run { Run { ..self, accepted: @accepted + [change] } }
+
+// Whether `out` and then all that's held would take the index to just where the catalog is.
+pub spec fn Coalescer.accounts_for(self, run: Run, out: [Change]) -> Bool {
+  bridges(pending(@held, run.view), run.index.after_all(out, run.view), run)
 }
 
 pub fn Coalescer.new(window: Time) -> Coalescer { Coalescer { window } }
@@ -56,6 +74,18 @@ pub fn Coalescer.accept(edit self, take change: Change, edit out: List<Change>) 
   claim @is_on_time() and @clock == max(old @clock, (old change).at) and @window == old @window
   claim if succeeds and is_sellout_or_takedown((old change).action) {
     out.last() == Change { ..old change, at: @clock }
+  }
+
+  claim every run: Run {
+    if (old self).accounts_for(run, old out) {
+      if fails {
+        @accounts_for(run, out)
+      } else if run.then(old change).catalog().is_sound() {
+        @accounts_for(run.then(old change), out)
+      } else {
+        true
+      }
+    }
   }
 
   Change { at, item, action } = take change
@@ -73,9 +103,12 @@ pub fn Coalescer.accept(edit self, take change: Change, edit out: List<Change>) 
 // Moves the clock on to `now`, and sends what falls due on the way. The clock never goes back.
 pub fn Coalescer.advance(edit self, now: Time, edit out: List<Change>) {
   claim @is_on_time() and @clock == max(old @clock, now) and @window == old @window
+  claim loses_nothing(old self, old out, self, out)
 
   target = max(@clock, now)
   while @timers.peek() is some(next) and next.since.at <= target - @window {
+    invariant loses_nothing(old self, old out, self, out)
+
     @clock = max(@clock, next.since.at + @window)
     @fire_next_timer(edit out)
   }
@@ -85,11 +118,14 @@ pub fn Coalescer.advance(edit self, now: Time, edit out: List<Change>) {
 
 // Sends all that's still held, for when the input has ended.
 pub fn Coalescer.flush(edit self, edit out: List<Change>) {
-  claim every entry in @held.entries() {
-    entry.value.deletion is none and entry.value.write is none
-  }
+  claim every item: Item { not @held.has(item) }
+  claim loses_nothing(old self, old out, self, out)
 
-  while not @timers.is_empty() { @fire_next_timer(edit out) }
+  while not @timers.is_empty() {
+    invariant loses_nothing(old self, old out, self, out)
+
+    @fire_next_timer(edit out)
+  }
 }
 
 // There's no copy of the catalog here, so this only finds what the held changes rule out.
@@ -119,41 +155,88 @@ fn is_missing(held: read Held?, is_below_new: Bool) -> Bool {
 
 // An urgent change is never merged, since a restock or a creation that's held could cancel it.
 fn Coalescer.send_urgent(edit self, item: Item, take action: Action, edit out: List<Change>) {
-  if action is :takedown {
-    // Of what's held here, a takedown only depends on the item's creation. The rest is moot.
-    _ = @discard_below(item)
-    if @held.get(item) is some(held) and not held.is_created() { _ = @held.remove(item) }
+  proved require action is :update(_) | :takedown
+  claim every at: Time {
+    takes_in(old self, old out, Change { at, item, action: old action }, self, out)
   }
 
-  @release(item, edit out)
+  @send_new_parents(item, edit out)
+
+  // Of what's held here, a takedown only depends on the item's creation. The rest is moot.
+  if action is :update(_) or @is_new(item) { @send_held(item, edit out) }
+  spec ready = self
+  prove loses_nothing(old self, old out, ready, out)
+  if action is :takedown {
+    _ = @discard_below(item)
+    _ = @held.remove(item)
+  }
+
+  proof passing_on(ready, self, out, Change { at: @clock, item, action })
   out.push(Change { at: @clock, item, action })
 }
 
 fn Coalescer.hold(edit self, item: Item, take action: Action, stamp: Stamp) {
+  proved require action is not :takedown
+  claim every out: List<Change> {
+    takes_in(old self, out, Change { at: stamp.at, item, action: old action }, self, out)
+  }
+
   // A deletion stands in for the changes below it, so it can't wait any longer than they could.
   since = if action is :delete { min(stamp, @discard_below(item) else stamp) } else { stamp }
+  spec change = Change { at: stamp.at, item, action }
   @merge(item, action, since)
+  prove every out: List<Change> { takes_in(old self, out, change, self, out) } by {
+    prove every run: Run {
+      if (old self).accounts_for(run, out) and run.then(change).catalog().is_sound() {
+        @accounts_for(run.then(change), out)
+      }
+    } by {
+      holding(old self, self, out, change, since, run)
+    }
+  }
 }
 
 fn Coalescer.merge(edit self, item: Item, take action: Action, since: Stamp) {
-  edit held = @held.get_or_insert(item, Held())
-  prove has_timer(@timers.items(), item, held.deletion)
-  prove has_timer(@timers.items(), item, held.write?.since)
-  held.add(since, action)
-  prove @held.is_valid()
-  if held.is_empty() {
-    _ = @held.remove(item)
-  } else if held.deletion == since or held.write?.since == since {
+  claim is_same_except(old @held, @held, item)
+  claim merges((old @held).get(item), old action, since, @held.get(item))
+
+  prove has_timer(@timers.items(), item, @held.get(item)?.deletion)
+  prove has_timer(@timers.items(), item, @held.get(item)?.write?.since)
+  if add_change(edit @held, item, action, since) {
     spec before = @timers.items()
     @timers.push(Timer { since, item }, is_sooner)
     prove every timer in before { @timers.items().has(timer) }
     prove has_timer(@timers.items(), item, since)
-    prove has_timer(@timers.items(), item, held.deletion)
-    prove has_timer(@timers.items(), item, held.write?.since)
   }
 }
 
+// Returns whether `since` is now one of the item's stamps, and so needs a timer.
+fn add_change(
+  edit all: SortedMap<Item, Held>,
+  item: Item,
+  take action: Action,
+  since: Stamp,
+) -> Bool {
+  proved require all.is_valid()
+  claim all.is_valid() and is_same_except(old all, all, item)
+  claim merges((old all).get(item), old action, since, all.get(item))
+  claim result == (all.get(item)?.deletion == since or all.get(item)?.write?.since == since)
+
+  edit held = all.get_or_insert(item, Held())
+  held.add(since, action)
+  has_stamp = held.deletion == since or held.write?.since == since
+  if held.is_empty() { _ = all.remove(item) }
+  has_stamp
+}
+
 fn Coalescer.first_below(self, item: Item) -> Item? {
+  claim if result is some(below) { @held.has(below) and is_below(below, item) }
+  claim if result is none {
+    every other: Item {
+      if is_below(other, item) { not @held.has(other) }
+    }
+  }
+
   next = try @held.iter().greater_than(item).first()
   if is_within(next.key, item) { next.key } else { none }
 }
@@ -161,9 +244,17 @@ fn Coalescer.first_below(self, item: Item) -> Item? {
 // Drops what's held below the item, and returns the earliest of its stamps.
 fn Coalescer.discard_below(edit self, item: Item) -> Stamp? {
   claim identical(self, Coalescer { ..old self, held: @held })
+  claim every other: Item {
+    identical(@held.get(other), if is_below(other, item) { none } else { (old @held).get(other) })
+  }
 
   var earliest: Stamp? = none
   while @first_below(item) is some(below) {
+    invariant every other: Item {
+      identical(@held.get(other), (old @held).get(other))
+        or (is_below(other, item) and not @held.has(other))
+    }
+
     if @held.remove(below)?.earliest() is some(since) { earliest = min(since, earliest else since) }
   }
 
@@ -171,32 +262,73 @@ fn Coalescer.discard_below(edit self, item: Item) -> Stamp? {
 }
 
 fn Coalescer.fire_next_timer(edit self, edit out: List<Change>) {
+  claim loses_nothing(old self, old out, self, out)
+
   timer = @timers.peek() else return
   @send_due(timer, edit out)
   _ = @timers.pop(is_sooner)
 }
 
 fn Coalescer.send_due(edit self, timer: Timer, edit out: List<Change>) {
-  edit held = @held.get(timer.item) else return
+  claim loses_nothing(old self, old out, self, out)
+
+  held = @held.get(timer.item) else return
   if held.write is some(write) and write.since <= timer.since {
-    @release(timer.item, edit out)
+    @send_new_parents(timer.item, edit out)
+    @send_held(timer.item, edit out)
   } else if held.deletion is some(since) and since <= timer.since {
-    held.clear_deletion()
-    if held.is_empty() { _ = @held.remove(timer.item) }
-    out.push(Change { at: @clock, item: timer.item, action: :delete })
+    @send_deletion(timer.item, edit out)
   }
 }
 
-// Sends what's held for the item, after the creations of its shop and product if those are held.
-fn Coalescer.release(edit self, item: Item, edit out: List<Change>) {
-  for parent in parents(item) {
-    if @held.get(parent) is some(held) and held.is_created() { @send_held(parent, edit out) }
-  }
+// Sends the item's deletion, and leaves any creation that follows it to wait.
+fn Coalescer.send_deletion(edit self, item: Item, edit out: List<Change>) {
+  proved require has_deletion(@held.get(item))
+  claim loses_nothing(old self, old out, self, out)
+  claim is_same_except(old @held, @held, item) and not has_deletion(@held.get(item))
+  claim identical(@held.get(item)?.write, (old @held).get(item)?.write)
 
-  @send_held(item, edit out)
+  clear_deletion(edit @held, item)
+  proof deleting(old self, self, out, Change { at: @clock, item, action: :delete })
+  out.push(Change { at: @clock, item, action: :delete })
+}
+
+fn clear_deletion(edit all: SortedMap<Item, Held>, item: Item) {
+  proved require all.is_valid()
+  claim all.is_valid() and is_same_except(old all, all, item) and not has_deletion(all.get(item))
+  claim identical(all.get(item)?.write, (old all).get(item)?.write)
+  claim all.has(item) == (all.get(item)?.write is not none)
+
+  edit held = all.get(item) else return
+  held.clear_deletion()
+  if held.is_empty() { _ = all.remove(item) }
+}
+
+// Whether the item's creation is held.
+fn Coalescer.is_new(self, item: Item) -> Bool {
+  @held.get(item) is some(held) and held.is_created()
+}
+
+// Sends the creations of the item's shop and product, if those are held.
+fn Coalescer.send_new_parents(edit self, item: Item, edit out: List<Change>) {
+  claim loses_nothing(old self, old out, self, out)
+  claim has_no_new_parent(@held, item)
+
+  for done, parent in parents(item) {
+    invariant loses_nothing(old self, old out, self, out)
+    invariant every above: Item {
+      if is_below(item, above) and above.size <= done { not is_creation(@held.get(above)) }
+    }
+
+    if @is_new(parent) { @send_held(parent, edit out) }
+  }
 }
 
 fn Coalescer.send_held(edit self, item: Item, edit out: List<Change>) {
+  proved require has_no_new_parent(@held, item)
+  claim loses_nothing(old self, old out, self, out)
+  claim is_same_except(old @held, @held, item) and not @held.has(item)
+
   held = @held.remove(item) else return
   for action in take held.into_actions() { out.push(Change { at: @clock, item, action }) }
 }

@@ -36,6 +36,29 @@ spec fn adds_up(before: Held, action: Action, after: Held) -> Bool {
   }
 }
 
+pub spec fn is_creation(held: Held?) -> Bool { held?.write?.contents is some(:created(_)) }
+
+// What's held once `action` is merged in, and from when each part of it waits.
+pub spec fn is_restamped(before: Held?, action: Action, stamp: Stamp, after: Held?) -> Bool {
+  since = min(stamp, before?.write?.since else stamp)
+  match action {
+    :create(_) =>
+      is_creation(after) and after?.write?.since == stamp and after?.deletion == before?.deletion
+    :update(_) => is_creation(after) == is_creation(before)
+      and after?.write?.since == since
+      and after?.deletion == before?.deletion
+    :delete | :takedown => {
+      deletion = if is_creation(before) {
+        before?.deletion
+      } else {
+        some(min(since, before?.deletion else since))
+      }
+
+      after?.write is none and after?.deletion == deletion
+    }
+  }
+}
+
 pub fn Held.new() -> Held { Held {} }
 
 pub fn Held.is_empty(self) -> Bool { @deletion is none and @write is none }
@@ -59,6 +82,7 @@ pub fn Held.earliest(self) -> Stamp? {
 
 pub fn Held.add(edit self, stamp: Stamp, take action: Action) {
   claim adds_up(old self, old action, self)
+  claim is_restamped(old self, old action, stamp, self)
 
   // No stamp is made up.
   claim @write is none or @write?.since == stamp or @write?.since == (old @write)?.since
@@ -118,7 +142,11 @@ pub fn Held.clear_deletion(edit self) { @deletion = none }
 
 // What has to go out, in order.
 pub fn Held.into_actions(take self) -> List<Action> {
-  claim result.size <= 2
+  claim result.size <= 2 and ((old self).deletion is none or result.size > 0)
+  claim every i, action in result {
+    (action is :delete | :takedown) == (i == 0 and (old self).deletion is not none)
+  }
+
   claim every start: State {
     every name: Text {
       expected = (old self).effect(start, name)

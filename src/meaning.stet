@@ -1,7 +1,7 @@
-// What a change means for its own item. This is only for claims, and shares nothing with the code
-// that merges changes.
+// What changes mean for a catalog. This is only for claims, and shares nothing with the code that
+// merges changes.
 import json
-import ./change { Action }
+import ./change { Action, Change, Item }
 
 // An item as the catalog has it, seen through one of its fields. Claims cover every field's name.
 // It's broken once it has had a change that made no sense, such as an update while it was absent.
@@ -18,4 +18,55 @@ pub spec fn applied(state: State, action: Action, name: Text) -> State {
     (:listed(_, _), :delete | :takedown) => :absent
     else => :broken
   }
+}
+
+pub spec fn is_below(item: Item, top: Item) -> Bool {
+  top.size < item.size and item[..top.size] == top
+}
+
+// Any one variant with its product and its shop, and the name of any one field. None of them has
+// to exist. So what's true in every view is true of the whole catalog.
+pub data View { shop: Item, product: Item, variant: Item, field: Text }
+  where variant.size == 3 and product[..] == variant[..2] and shop[..] == variant[..1]
+
+// The part of a catalog that a view sees.
+pub data Branch { shop: State, product: State, variant: State }
+
+// Whether each change so far made sense, and nothing is listed without its parent.
+pub spec fn Branch.is_sound(self) -> Bool {
+  match (@shop, @product, @variant) {
+    (:absent | :listed(_, _), :absent, :absent) => true
+    (:listed(_, _), :listed(_, _), :absent | :listed(_, _)) => true
+    else => false
+  }
+}
+
+// A branch that isn't sound stays that way, so if one ends up sound, it was after every change.
+pub spec fn Branch.after(self, item: Item, action: Action, view: View) -> Branch {
+  if not @is_sound() { return self }
+  is_removal = action is :delete | :takedown
+  if item == view.shop {
+    shop = applied(@shop, action, view.field)
+    if is_removal {
+      Branch { shop, product: :absent, variant: :absent }
+    } else {
+      Branch { ..self, shop }
+    }
+  } else if item == view.product {
+    product = applied(@product, action, view.field)
+    if is_removal {
+      Branch { ..self, product, variant: :absent }
+    } else {
+      Branch { ..self, product }
+    }
+  } else if item == view.variant {
+    Branch { ..self, variant: applied(@variant, action, view.field) }
+  } else {
+    self
+  }
+}
+
+pub spec fn Branch.after_all(self, changes: [Change], view: View) -> Branch {
+  last = changes.last() else return self
+  @after_all(changes[..changes.size - 1], view).after(last.item, last.action, view)
 }

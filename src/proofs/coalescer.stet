@@ -1,0 +1,157 @@
+// Why the coalescer's claims hold.
+part of coalescer
+
+// What's held for the three items in a view.
+spec data Pending { shop: Held?, product: Held?, variant: Held? }
+
+spec fn pending(held: SortedMap<Item, Held>, view: View) -> Pending {
+  Pending {
+    shop: held.get(view.shop),
+    product: held.get(view.product),
+    variant: held.get(view.variant),
+  }
+}
+
+spec fn has_deletion(held: Held?) -> Bool { held?.deletion is not none }
+
+spec fn effect(held: Held?, start: State, field: Text) -> State {
+  if held is some(known) { known.effect(start, field) } else { start }
+}
+
+// The index as it would be if all of these went out, parents first.
+spec fn Pending.applied_to(self, index: Branch, field: Text) -> Branch {
+  loses_product = has_deletion(@shop)
+  loses_variant = loses_product or has_deletion(@product)
+  Branch {
+    shop: effect(@shop, index.shop, field),
+    product: effect(@product, if loses_product { :absent } else { index.product }, field),
+    variant: effect(@variant, if loses_variant { :absent } else { index.variant }, field),
+  }
+}
+
+spec fn bridges(pending: Pending, index: Branch, run: Run) -> Bool {
+  index.is_sound()
+    and run.catalog().is_sound()
+    and pending.applied_to(index, run.view.field) == run.catalog()
+}
+
+spec fn loses_nothing(
+  before: Coalescer,
+  old_out: [Change],
+  after: Coalescer,
+  out: [Change],
+) -> Bool {
+  every run: Run {
+    if before.accounts_for(run, old_out) { after.accounts_for(run, out) }
+  }
+}
+
+spec fn takes_in(
+  before: Coalescer,
+  old_out: [Change],
+  change: Change,
+  after: Coalescer,
+  out: [Change],
+) -> Bool {
+  every run: Run {
+    next = run.then(change)
+    if before.accounts_for(run, old_out) and next.catalog().is_sound() {
+      after.accounts_for(next, out)
+    }
+  }
+}
+
+spec fn has_no_new_parent(held: SortedMap<Item, Held>, item: Item) -> Bool {
+  every above: Item {
+    if is_below(item, above) { not is_creation(held.get(above)) }
+  }
+}
+
+spec fn is_same_except(
+  before: SortedMap<Item, Held>,
+  after: SortedMap<Item, Held>,
+  item: Item,
+) -> Bool {
+  every other: Item {
+    other == item or identical(after.get(other), before.get(other))
+  }
+}
+
+spec fn merges(before: Held?, action: Action, stamp: Stamp, after: Held?) -> Bool {
+  is_restamped(before, action, stamp, after)
+    and (after is none or after?.deletion is not none or after?.write is not none)
+    and every start: State {
+      every name: Text {
+        expected = meaning.applied(effect(before, start, name), action, name)
+        expected is :broken or effect(after, start, name) == expected
+      }
+    }
+}
+
+// An urgent change can go straight out, once what it depends on has.
+proof fn passing_on(before: Coalescer, after: Coalescer, out: [Change], change: Change) {
+  require change.action is :update(_) | :takedown
+  require has_no_new_parent(before.held, change.item), not is_creation(before.held.get(change.item))
+  require after.held.get(change.item) is none
+  require change.action is :takedown or before.held.get(change.item) is none
+  require every other: Item {
+    is_dropped =
+      other == change.item or (change.action is :takedown and is_below(other, change.item))
+    identical(after.held.get(other), if is_dropped { none } else { before.held.get(other) })
+  }
+
+  claim every at: Time {
+    takes_in(before, out, Change { ..change, at }, after, out + [change])
+  }
+}
+
+// A change that can wait is merged in, and a deletion replaces what's held below it.
+proof fn holding(
+  before: Coalescer,
+  after: Coalescer,
+  out: [Change],
+  change: Change,
+  since: Stamp,
+  run: Run,
+) {
+  require merges(before.held.get(change.item), change.action, since, after.held.get(change.item))
+  require change.action is not :takedown
+  require every other: Item {
+    is_dropped = change.action is :delete and is_below(other, change.item)
+    other == change.item
+      or identical(after.held.get(other), if is_dropped { none } else { before.held.get(other) })
+  }
+
+  require before.accounts_for(run, out), run.then(change).catalog().is_sound()
+  claim after.accounts_for(run.then(change), out)
+
+  view = run.view
+  placing(view, change.item)
+  prove run.then(change).catalog() == run.catalog().after(change.item, change.action, view)
+  if change.item == view.shop {
+    prove after.accounts_for(run.then(change), out) by { cases change.action }
+  } else if change.item == view.product {
+    prove after.accounts_for(run.then(change), out) by { cases change.action }
+  } else if change.item == view.variant {
+    prove after.accounts_for(run.then(change), out) by { cases change.action }
+  } else {
+    prove identical(pending(after.held, view), pending(before.held, view))
+  }
+}
+
+// Where an item stands to the three in a view.
+proof fn placing(view: View, item: Item) {
+  claim view.shop != view.product and view.shop != view.variant and view.product != view.variant
+  claim not is_below(view.shop, item)
+  claim is_below(view.product, item) == (item == view.shop)
+  claim is_below(view.variant, item) == (item == view.shop or item == view.product)
+}
+
+// A deletion can go out by itself.
+proof fn deleting(before: Coalescer, after: Coalescer, out: [Change], change: Change) {
+  require change.action is :delete, is_same_except(before.held, after.held, change.item)
+  require has_deletion(before.held.get(change.item)), not has_deletion(after.held.get(change.item))
+  require identical(after.held.get(change.item)?.write, before.held.get(change.item)?.write)
+
+  claim loses_nothing(before, out, after, out + [change])
+}
