@@ -6,7 +6,8 @@ import io
 import sockets
 import system
 import ./change { Change }
-import ./coalescer { Coalescer, Conflict }
+import ./coalescer { Conflict }
+import ./filter { Filter }
 import ./lines { Malformed }
 
 type Window = Duration where it >= 0s, "can't be negative"
@@ -24,23 +25,23 @@ fn print_all(take changes: List<Change>) {
   for change in take changes { Console.print(lines.format(change)) }
 }
 
-fn pass_line(edit coalescer: Coalescer, line: [u8], edit out: List<Change>) {
+fn pass_line(edit filter: Filter, line: [u8]) {
   if line.trim().is_empty() { return }
   match lines.parse(line) {
-    :tick(now) => coalescer.advance(now, edit out)
-    :change(change) => coalescer.accept(change, edit out)
+    :tick(now) => filter.tick(now)
+    :change(change) => filter.accept(change)
   }
 }
 
 // Why the run ended before its input did.
 data Stop { exit_code: u8, reason: Text }
 
-fn pass_input(file: cli.FileOrDash?, edit coalescer: Coalescer, edit out: List<Change>) -> Stop? {
+fn pass_input(file: cli.FileOrDash?, edit filter: Filter) -> Stop? {
   var number = 0
   io.reader_or_stdin(file?.path()).each_line(line => {
     number += 1
-    pass_line(edit coalescer, line, edit out)
-    print_all(replace(edit out, []))
+    pass_line(edit filter, line)
+    print_all(filter.take_output())
   }) catch e {
     return match e {
       Malformed(problem) => Stop { exit_code: 1, reason: "line {number}: {problem.reason}" }
@@ -57,12 +58,11 @@ fn pass_input(file: cli.FileOrDash?, edit coalescer: Coalescer, edit out: List<C
 }
 
 fn run(options: Options) -> Stop? {
-  var coalescer = Coalescer(options.window.ms()), out = List<Change>()
-  stop = pass_input(options.file, edit coalescer, edit out)
+  var filter = Filter(options.window.ms())
+  stop = pass_input(options.file, edit filter)
 
   // However the input ended, the output has to add up to all the lines that were accepted.
-  coalescer.flush(edit out)
-  print_all(out)
+  print_all(filter.finish())
   stop
 }
 
