@@ -88,6 +88,16 @@ pub fn Coalescer.accept(edit self, take change: Change, edit out: List<Change>) 
     }
   }
 
+  claim if fails {
+    any view: View {
+      every run: Run {
+        if run.view == view and @accounts_for(run, out) {
+          not run.then(old change).catalog().is_sound()
+        }
+      }
+    }
+  }
+
   Change { at, item, action } = take change
   @advance(at, edit out)
   if @conflict(item, action) is some(conflict) { fail conflict }
@@ -130,9 +140,17 @@ pub fn Coalescer.flush(edit self, edit out: List<Change>) {
 
 // There's no copy of the catalog here, so this only finds what the held changes rule out.
 fn Coalescer.conflict(self, item: Item, action: Action) -> Conflict? {
+  claim result is none or any view: View { rules_out(pending(@held, view), item, action, view) }
+
+  // This is the view that shows the conflict, if there is one.
+  spec view = view_of(@first_below(item) else item)
+  proof refusing(self, item, action, view)
+
   // Below a new shop or product, only what has been created since can exist.
   var is_below_new = false
-  for parent in parents(item) {
+  for done, parent in parents(item) {
+    invariant is_below_new == (done > 0 and is_creation(@held.get(parents(item)[done - 1])))
+
     held = @held.get(parent)
     if is_missing(held, is_below_new) { return :no_parent }
     is_below_new = held is some(known) and known.is_created()

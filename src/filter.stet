@@ -35,6 +35,15 @@ pub fn Filter.accept(edit self, take change: Change) {
   claim identical(@accepted, if succeeds { old @accepted + [old change] } else { old @accepted })
   claim identical(@taken, old @taken)
 
+  // No true history is refused. There's a view in which it makes no sense, however that began.
+  claim if fails {
+    any view: View {
+      every start: Branch {
+        not start.after_all(@accepted + [old change], view).is_sound()
+      }
+    }
+  }
+
   spec accepted = @accepted + [change]
   @coalescer.accept(change, edit @ready)
   @accepted = proof_only(accepted)

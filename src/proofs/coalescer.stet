@@ -155,3 +155,49 @@ proof fn deleting(before: Coalescer, after: Coalescer, out: [Change], change: Ch
 
   claim loses_nothing(before, out, after, out + [change])
 }
+
+// Whether the action makes no sense after these changes, whatever the index has.
+spec fn rules_out(pending: Pending, item: Item, action: Action, view: View) -> Bool {
+  every index: Branch {
+    if index.is_sound() {
+      not pending.applied_to(index, view.field).after(item, action, view).is_sound()
+    }
+  }
+}
+
+// One of the views that have the item in them.
+spec fn view_of(item: Item) -> View {
+  claim item == result.shop or item == result.product or item == result.variant
+
+  (shop, product, variant) = (item[0], item.get(1) else item[0], item.get(2) else item[0])
+  View { shop: [shop], product: [shop, product], variant: [shop, product, variant], field: "" }
+}
+
+spec fn is_gone(held: Held?, parent: Held?) -> Bool {
+  if held is some(known) {
+    known.deletion is not none and known.write is none
+  } else {
+    is_creation(parent)
+  }
+}
+
+// Each kind of conflict is a real one.
+proof fn refusing(coalescer: Coalescer, item: Item, action: Action, view: View) {
+  require item == view.shop or item == view.product or item == view.variant
+
+  spec held = pending(coalescer.held, view)
+  spec is_ruled_out = rules_out(held, item, action, view)
+  spec depth = if action is :create(_) { item.size - 1 } else { item.size }
+  claim if depth >= 1 and is_gone(held.shop, none) { is_ruled_out }
+  claim if depth >= 2 and is_gone(held.product, held.shop) { is_ruled_out }
+  claim if depth >= 3 and is_gone(held.variant, held.product) { is_ruled_out }
+  claim if action is :create(_) and coalescer.held.get(item)?.write is not none { is_ruled_out }
+  claim if action is :create(_) and item.size < 2 and held.product is not none { is_ruled_out }
+  claim if action is :create(_) and item.size < 3 and held.variant is not none { is_ruled_out }
+  claim if action is :update(update)
+      and update.adjustment is some(adjustment)
+      and coalescer.held.get(item)?.stock() is some(stock)
+      and stock != adjustment.before {
+    is_ruled_out
+  }
+}
