@@ -5,7 +5,7 @@ part proofs/coalescer
 import sorted { SortedMap }
 import ./change { Action, Change, Item, Time, is_within, parents }
 import ./held { Held, Stamp, is_creation, is_restamped }
-import ./meaning { Branch, State, View, is_below }
+import ./meaning { Branch, Level, State, View, is_below }
 
 // A reminder to look at an item one window after `since`. It stays in the heap if its change goes
 // out early or vanishes, and then finds nothing to send.
@@ -22,8 +22,8 @@ pub table Conflict | message: Str {
 }
 
 pub type Coalescer {
-  window: Time,
-  clock: Time = 0,  // The latest time that the stream has shown.
+  pub readonly window: Time,
+  pub readonly clock: Time = 0,  // The latest time that the stream has shown.
   arrivals: Int = 0,
   held: SortedMap<Item, Held> = SortedMap.new(),  // Sorted, so what's below an item follows it.
   timers: Heap<Timer> = Heap(),
@@ -46,7 +46,7 @@ spec fn is_sellout_or_takedown(action: Action) -> Bool {
 }
 
 // Whether all that's held is still within its window.
-spec fn Coalescer.is_on_time(self) -> Bool {
+pub spec fn Coalescer.is_on_time(self) -> Bool {
   every item: Item {
     held = @held.get(item)
     (if held?.deletion is some(since) { @clock < since.at + @window } else { true })
@@ -263,6 +263,10 @@ fn Coalescer.first_below(self, item: Item) -> Item? {
 fn Coalescer.discard_below(edit self, item: Item) -> Stamp? {
   claim identical(self, Coalescer { ..old self, held: @held })
   claim every other: Item {
+    if is_below(other, item) { is_no_later(result, (old @held).get(other)) }
+  }
+
+  claim every other: Item {
     identical(@held.get(other), if is_below(other, item) { none } else { (old @held).get(other) })
   }
 
@@ -271,6 +275,10 @@ fn Coalescer.discard_below(edit self, item: Item) -> Stamp? {
     invariant every other: Item {
       identical(@held.get(other), (old @held).get(other))
         or (is_below(other, item) and not @held.has(other))
+    }
+
+    invariant every other: Item {
+      @held.has(other) or is_no_later(earliest, (old @held).get(other))
     }
 
     if @held.remove(below)?.earliest() is some(since) { earliest = min(since, earliest else since) }
@@ -348,5 +356,14 @@ fn Coalescer.send_held(edit self, item: Item, edit out: List<Change>) {
   claim is_same_except(old @held, @held, item) and not @held.has(item)
 
   held = @held.remove(item) else return
-  for action in take held.into_actions() { out.push(Change { at: @clock, item, action }) }
+  actions = held.into_actions()
+  spec sent = actions.map(action => Change { at: @clock, item, action })
+  prove every run: Run {
+    if (old self).accounts_for(run, out) { @accounts_for(run, out + sent) }
+  } by {
+    releasing(old self, self, out, item, sent, run)
+  }
+
+  for action in take actions { out.push(Change { at: @clock, item, action }) }
+  prove identical(out, old out + sent)
 }

@@ -1,7 +1,7 @@
 // A whole run of the filter. The claims here are about all that it has taken in and given out.
 import ./change { Change, Time }
 import ./coalescer { Coalescer, Run }
-import ./meaning { Branch, View }
+import ./meaning { Branch, Level, View }
 
 pub type Filter {
   coalescer: Coalescer,
@@ -9,6 +9,7 @@ pub type Filter {
   pub readonly accepted: ProofOnly<List<Change>> = proof_only([]),
   pub readonly taken: ProofOnly<List<Change>> = proof_only([]),
 }
+  claim @coalescer.is_on_time()
   claim every view: View {
     every start: Branch {
       if @is_true_history(start, view) { @coalescer.accounts_for(@run(start, view), @ready) }
@@ -24,8 +25,25 @@ spec fn Filter.run(self, start: Branch, view: View) -> Run {
   Run { view, start, accepted: @accepted, index: start.after_all(@taken, view) }
 }
 
+// The stream's clock, which is the latest time on any line.
+pub spec fn Filter.clock(self) -> Time { @coalescer.clock }
+
+pub spec fn Filter.window(self) -> Time { @coalescer.window }
+
+// Whether each item that the output shows wrongly is as it was before a change whose window is
+// still open.
+spec fn Filter.is_up_to_date(self, start: Branch, view: View) -> Bool {
+  every level: Level {
+    shown = start.after_all(@taken, view).state(level)
+    changed_at = start.left_at(@accepted, view, level, shown)
+    shown == start.after_all(@accepted, view).state(level)
+      or (changed_at >= 0 and @clock() < changed_at + @window())
+  }
+}
+
 pub fn Filter.new(window: Time) -> Filter {
   claim result.accepted == [] and result.taken == []
+  claim result.clock() == 0 and result.window() == window
 
   Filter { coalescer: Coalescer(window) }
 }
@@ -34,6 +52,7 @@ pub fn Filter.new(window: Time) -> Filter {
 pub fn Filter.accept(edit self, take change: Change) {
   claim identical(@accepted, if succeeds { old @accepted + [old change] } else { old @accepted })
   claim identical(@taken, old @taken)
+  claim @clock() == max((old self).clock(), (old change).at) and @window() == (old self).window()
 
   // No true history is refused. There's a view in which it makes no sense, however that began.
   claim if fails {
@@ -51,6 +70,7 @@ pub fn Filter.accept(edit self, take change: Change) {
 
 pub fn Filter.tick(edit self, now: Time) {
   claim identical(@accepted, old @accepted) and identical(@taken, old @taken)
+  claim @clock() == max((old self).clock(), now) and @window() == (old self).window()
 
   @coalescer.advance(now, edit @ready)
 }
@@ -58,12 +78,20 @@ pub fn Filter.tick(edit self, now: Time) {
 // What has been sent since the last call.
 pub fn Filter.take_output(edit self) -> List<Change> {
   claim identical(@accepted, old @accepted) and identical(@taken, old @taken + result)
+  claim @clock() == (old self).clock() and @window() == (old self).window()
 
   // Rule 2. Each change that has gone out made sense when it did. So nothing came before its parent
   // or after its parent's deletion.
   claim every view: View {
     every start: Branch {
       if @is_true_history(start, view) { start.after_all(@taken, view).is_sound() }
+    }
+  }
+
+  // Rule 3. The output is never a whole window behind.
+  claim every view: View {
+    every start: Branch {
+      if @is_true_history(start, view) { @is_up_to_date(start, view) }
     }
   }
 

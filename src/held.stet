@@ -140,21 +140,24 @@ fn Held.delete(edit self, stamp: Stamp) {
 // Forgets the deletion, once it has gone out ahead of the creation that follows it.
 pub fn Held.clear_deletion(edit self) { @deletion = none }
 
+// Whether these actions are any deletion and then at most one write, with just the held effect.
+pub spec fn Held.is_carried_out_by(self, actions: [Action]) -> Bool {
+  deletions = if @deletion is none { 0 } else { 1 }
+  deletions <= actions.size <= deletions + 1
+    and (every i, action in actions { (action is :delete | :takedown) == (i < deletions) })
+    and every start: State {
+      every name: Text {
+        expected = @effect(start, name)
+        first = if actions.size < 1 { start } else { applied(start, actions[0], name) }
+        last = if actions.size < 2 { first } else { applied(first, actions[1], name) }
+        expected is :broken or last == expected
+      }
+    }
+}
+
 // What has to go out, in order.
 pub fn Held.into_actions(take self) -> List<Action> {
-  claim result.size <= 2 and ((old self).deletion is none or result.size > 0)
-  claim every i, action in result {
-    (action is :delete | :takedown) == (i == 0 and (old self).deletion is not none)
-  }
-
-  claim every start: State {
-    every name: Text {
-      expected = (old self).effect(start, name)
-      first = if result.size < 1 { start } else { applied(start, result[0], name) }
-      last = if result.size < 2 { first } else { applied(first, result[1], name) }
-      expected is :broken or last == expected
-    }
-  }
+  claim (old self).is_carried_out_by(result)
 
   var actions = List<Action>()
   if @deletion is not none { actions.push(:delete) }

@@ -70,3 +70,23 @@ pub spec fn Branch.after_all(self, changes: [Change], view: View) -> Branch {
   last = changes.last() else return self
   @after_all(changes[..changes.size - 1], view).after(last.item, last.action, view)
 }
+
+pub type Level = shop | product | variant
+
+pub spec fn Branch.state(self, level: Level) -> State {
+  match level {
+    :shop => @shop
+    :product => @product
+    :variant => @variant
+  }
+}
+
+// The latest stamp on any change that took the item at `level` out of `state`, or -1 if none did.
+pub spec fn Branch.left_at(self, changes: [Change], view: View, level: Level, state: State) -> Int {
+  last = changes.last() else return -1
+  earlier = changes[..changes.size - 1]
+  before = @after_all(earlier, view)
+  leaves = before.state(level) == state
+    and before.after(last.item, last.action, view).state(level) != state
+  max(@left_at(earlier, view, level, state), if leaves { last.at } else { -1 })
+}

@@ -33,6 +33,45 @@ spec fn bridges(pending: Pending, index: Branch, run: Run) -> Bool {
   index.is_sound()
     and run.catalog().is_sound()
     and pending.applied_to(index, run.view.field) == run.catalog()
+    and keeps_up(pending.shop, pending.shop?.deletion, index, run, :shop)
+    and keeps_up(
+      pending.product,
+      pending.shop?.deletion else pending.product?.deletion,
+      index,
+      run,
+      :product,
+    )
+    and keeps_up(
+      pending.variant,
+      pending.shop?.deletion else pending.product?.deletion else pending.variant?.deletion,
+      index,
+      run,
+      :variant,
+    )
+}
+
+// Whether the stamps that an item waits on are no later than the changes that they stand for.
+// `removal` is that of its own deletion or a parent's, and a branch can only have one of those.
+spec fn keeps_up(held: Held?, removal: Stamp?, index: Branch, run: Run, level: Level) -> Bool {
+  shown = index.state(level)
+  shown_until = run.start.left_at(run.accepted, run.view, level, shown)
+  absent_until = run.start.left_at(run.accepted, run.view, level, :absent)
+  (if removal is some(since) { shown is :absent or since.at <= shown_until } else { true })
+    and match held?.write {
+      none => true
+      some(write) if is_creation(held) => write.since.at <= absent_until
+      some(write) => shown == run.catalog().state(level) or write.since.at <= shown_until
+    }
+}
+
+// Whether `stamp` is there and no later than any of these, if there are any.
+spec fn is_no_later(stamp: Stamp?, held: Held?) -> Bool {
+  (if held?.deletion is some(since) { stamp is some(known) and known.at <= since.at } else { true })
+    and (if held?.write is some(write) {
+      stamp is some(known) and known.at <= write.since.at
+    } else {
+      true
+    })
 }
 
 spec fn loses_nothing(
@@ -116,6 +155,13 @@ proof fn holding(
 ) {
   require merges(before.held.get(change.item), change.action, since, after.held.get(change.item))
   require change.action is not :takedown
+  require if change.action is :delete { since.at <= change.at } else { since.at == change.at }
+  require every other: Item {
+    if change.action is :delete and is_below(other, change.item) {
+      is_no_later(since, before.held.get(other))
+    }
+  }
+
   require every other: Item {
     is_dropped = change.action is :delete and is_below(other, change.item)
     other == change.item
@@ -145,6 +191,39 @@ proof fn placing(view: View, item: Item) {
   claim not is_below(view.shop, item)
   claim is_below(view.product, item) == (item == view.shop)
   claim is_below(view.variant, item) == (item == view.shop or item == view.product)
+}
+
+// All that's held for an item can go out, once its parents' creations have.
+proof fn releasing(
+  before: Coalescer,
+  after: Coalescer,
+  out: [Change],
+  item: Item,
+  sent: [Change],
+  run: Run,
+) {
+  require has_no_new_parent(before.held, item), is_same_except(before.held, after.held, item)
+  require before.held.get(item) is some(held)
+    and held.is_carried_out_by(sent.map(change => change.action))
+  require not after.held.has(item), every change in sent { change.item == item }
+  require before.accounts_for(run, out)
+  claim after.accounts_for(run, out + sent)
+
+  view = run.view
+  placing(view, item)
+  index = run.index.after_all(out, view)
+  first = if sent.size < 1 { index } else { index.after(item, sent[0].action, view) }
+  last = if sent.size < 2 { first } else { first.after(item, sent[1].action, view) }
+  prove run.index.after_all(out + sent, view) == last by { cases sent.size }
+  if item == view.shop {
+    prove bridges(pending(after.held, view), last, run) by { cases sent.size }
+  } else if item == view.product {
+    prove bridges(pending(after.held, view), last, run) by { cases sent.size }
+  } else if item == view.variant {
+    prove bridges(pending(after.held, view), last, run) by { cases sent.size }
+  } else {
+    prove identical(pending(after.held, view), pending(before.held, view))
+  }
 }
 
 // A deletion can go out by itself.
