@@ -5,7 +5,7 @@ part proofs/coalescer
 import sorted { SortedMap }
 import ./change { Action, Change, Item, Time, is_within, parents }
 import ./held { Held, Stamp, is_creation, is_restamped }
-import ./meaning { Branch, Level, State, View, is_below }
+import ./meaning { Branch, Level, State, View, count_within, is_at_or_below, is_below }
 
 // A reminder to look at an item one window after `since`. It stays in the heap if its change goes
 // out early or vanishes, and then finds nothing to send.
@@ -40,7 +40,7 @@ spec fn has_timer(timers: [Timer], item: Item, stamp: Stamp?) -> Bool {
   if stamp is some(since) { timers.has(Timer { since, item }) } else { true }
 }
 
-spec fn is_sellout_or_takedown(action: Action) -> Bool {
+pub spec fn is_sellout_or_takedown(action: Action) -> Bool {
   :update(update) = action else return action is :takedown
   update.adjustment is some(stock) and stock.after == 0 and stock.before != 0
 }
@@ -51,6 +51,53 @@ pub spec fn Coalescer.is_on_time(self) -> Bool {
     held = @held.get(item)
     (if held?.deletion is some(since) { @clock < since.at + @window } else { true })
       and (if held?.write is some(write) { @clock < write.since.at + @window } else { true })
+  }
+}
+
+pub spec fn Coalescer.is_holding(self, item: Item) -> Bool { @held.has(item) }
+
+// Whether all that's held at or below `top` waits from `time` or later. There may be none.
+pub spec fn Coalescer.waits_from(self, top: Item, time: Time) -> Bool {
+  every item: Item {
+    if is_at_or_below(item, top) {
+      (if @held.get(item)?.deletion is some(since) { time <= since.at } else { true })
+        and (if @held.get(item)?.write is some(write) { time <= write.since.at } else { true })
+    }
+  }
+}
+
+// If that was so before, then it still is, and nothing at or below `top` has been sent.
+spec fn leaves_waiting(
+  before: Coalescer,
+  old_out: [Change],
+  after: Coalescer,
+  out: [Change],
+  top: Item,
+  time: Time,
+) -> Bool {
+  if before.waits_from(top, time) {
+    after.waits_from(top, time) and count_within(out, top) == count_within(old_out, top)
+  }
+}
+
+// Rule 5. Nothing goes out before its window ends, unless a change at or below its item is urgent
+// or older. `change` is none for a tick.
+pub spec fn sends_nothing_early(
+  before: Coalescer,
+  old_out: [Change],
+  change: Change?,
+  after: Coalescer,
+  out: [Change],
+) -> Bool {
+  every top: Item {
+    every time: Time {
+      may_pull = change is some(new)
+        and is_at_or_below(new.item, top)
+        and (new.at < time or is_sellout_or_takedown(new.action))
+      if after.clock < time + after.window and not may_pull {
+        leaves_waiting(before, old_out, after, out, top, time)
+      }
+    }
   }
 }
 
@@ -98,6 +145,8 @@ pub fn Coalescer.accept(edit self, take change: Change, edit out: List<Change>) 
     }
   }
 
+  claim sends_nothing_early(old self, old out, old change, self, out)
+
   Change { at, item, action } = take change
   @advance(at, edit out)
   if @conflict(item, action) is some(conflict) { fail conflict }
@@ -114,10 +163,12 @@ pub fn Coalescer.accept(edit self, take change: Change, edit out: List<Change>) 
 pub fn Coalescer.advance(edit self, now: Time, edit out: List<Change>) {
   claim @is_on_time() and @clock == max(old @clock, now) and @window == old @window
   claim loses_nothing(old self, old out, self, out)
+  claim sends_nothing_early(old self, old out, none, self, out)
 
   target = max(@clock, now)
   while @timers.peek() is some(next) and next.since.at <= target - @window {
     invariant loses_nothing(old self, old out, self, out)
+    invariant sends_only_up_to(target - @window, old self, old out, self, out)
 
     @clock = max(@clock, next.since.at + @window)
     @fire_next_timer(edit out)
@@ -178,6 +229,8 @@ fn Coalescer.send_urgent(edit self, item: Item, take action: Action, edit out: L
     takes_in(old self, old out, Change { at, item, action: old action }, self, out)
   }
 
+  claim only_shrinks(old @held, @held) and sends_only_along(item, old out, out)
+
   @send_new_parents(item, edit out)
 
   // Of what's held here, a takedown only depends on the item's creation. The rest is moot.
@@ -197,6 +250,14 @@ fn Coalescer.hold(edit self, item: Item, take action: Action, stamp: Stamp) {
   proved require action is not :takedown
   claim every out: List<Change> {
     takes_in(old self, out, Change { at: stamp.at, item, action: old action }, self, out)
+  }
+
+  claim every top: Item {
+    every time: Time {
+      if (old self).waits_from(top, time) and (stamp.at >= time or not is_at_or_below(item, top)) {
+        @waits_from(top, time)
+      }
+    }
   }
 
   // A deletion stands in for the changes below it, so it can't wait any longer than they could.
@@ -270,6 +331,10 @@ fn Coalescer.discard_below(edit self, item: Item) -> Stamp? {
     identical(@held.get(other), if is_below(other, item) { none } else { (old @held).get(other) })
   }
 
+  claim every time: Time {
+    if (old self).waits_from(item, time) { (result?.at else time) >= time }
+  }
+
   var earliest: Stamp? = none
   while @first_below(item) is some(below) {
     invariant every other: Item {
@@ -281,6 +346,10 @@ fn Coalescer.discard_below(edit self, item: Item) -> Stamp? {
       @held.has(other) or is_no_later(earliest, (old @held).get(other))
     }
 
+    invariant every time: Time {
+      if (old self).waits_from(item, time) { (earliest?.at else time) >= time }
+    }
+
     if @held.remove(below)?.earliest() is some(since) { earliest = min(since, earliest else since) }
   }
 
@@ -289,6 +358,9 @@ fn Coalescer.discard_below(edit self, item: Item) -> Stamp? {
 
 fn Coalescer.fire_next_timer(edit self, edit out: List<Change>) {
   claim loses_nothing(old self, old out, self, out)
+  claim if (old @timers).peek() is some(next) {
+    sends_only_up_to(next.since.at, old self, old out, self, out)
+  }
 
   timer = @timers.peek() else return
   @send_due(timer, edit out)
@@ -297,6 +369,7 @@ fn Coalescer.fire_next_timer(edit self, edit out: List<Change>) {
 
 fn Coalescer.send_due(edit self, timer: Timer, edit out: List<Change>) {
   claim loses_nothing(old self, old out, self, out)
+  claim sends_only_up_to(timer.since.at, old self, old out, self, out)
 
   held = @held.get(timer.item) else return
   if held.write is some(write) and write.since <= timer.since {
@@ -313,6 +386,7 @@ fn Coalescer.send_deletion(edit self, item: Item, edit out: List<Change>) {
   claim loses_nothing(old self, old out, self, out)
   claim is_same_except(old @held, @held, item) and not has_deletion(@held.get(item))
   claim identical(@held.get(item)?.write, (old @held).get(item)?.write)
+  claim sends_only_along(item, old out, out)
 
   clear_deletion(edit @held, item)
   proof deleting(old self, self, out, Change { at: @clock, item, action: :delete })
@@ -339,9 +413,11 @@ fn Coalescer.is_new(self, item: Item) -> Bool {
 fn Coalescer.send_new_parents(edit self, item: Item, edit out: List<Change>) {
   claim loses_nothing(old self, old out, self, out)
   claim has_no_new_parent(@held, item)
+  claim only_shrinks(old @held, @held) and sends_only_along(item, old out, out)
 
   for done, parent in parents(item) {
     invariant loses_nothing(old self, old out, self, out)
+    invariant only_shrinks(old @held, @held) and sends_only_along(item, old out, out)
     invariant every above: Item {
       if is_below(item, above) and above.size <= done { not is_creation(@held.get(above)) }
     }
@@ -354,6 +430,7 @@ fn Coalescer.send_held(edit self, item: Item, edit out: List<Change>) {
   proved require has_no_new_parent(@held, item)
   claim loses_nothing(old self, old out, self, out)
   claim is_same_except(old @held, @held, item) and not @held.has(item)
+  claim sends_only_along(item, old out, out)
 
   held = @held.remove(item) else return
   actions = held.into_actions()

@@ -1,6 +1,6 @@
 // A whole run of the filter. The claims here are about all that it has taken in and given out.
 import ./change { Change, Time }
-import ./coalescer { Coalescer, Run }
+import ./coalescer { Coalescer, Run, is_sellout_or_takedown, sends_nothing_early }
 import ./meaning { Branch, Level, View }
 
 pub type Filter {
@@ -41,6 +41,15 @@ spec fn Filter.is_up_to_date(self, start: Branch, view: View) -> Bool {
   }
 }
 
+// Whether nothing is held for the items that neither the catalog nor the output has.
+spec fn Filter.holds_no_trace(self, start: Branch, view: View) -> Bool {
+  every level: Level {
+    is_gone = start.after_all(@accepted, view).state(level) is :absent
+      and start.after_all(@taken, view).state(level) is :absent
+    not (is_gone and @coalescer.is_holding(view.item(level)))
+  }
+}
+
 pub fn Filter.new(window: Time) -> Filter {
   claim result.accepted == [] and result.taken == []
   claim result.clock() == 0 and result.window() == window
@@ -53,6 +62,14 @@ pub fn Filter.accept(edit self, take change: Change) {
   claim identical(@accepted, if succeeds { old @accepted + [old change] } else { old @accepted })
   claim identical(@taken, old @taken)
   claim @clock() == max((old self).clock(), (old change).at) and @window() == (old self).window()
+
+  // Rule 4. A sellout or a takedown is sent at once, as it came. By rule 2, so is what it needs.
+  claim if succeeds and is_sellout_or_takedown((old change).action) {
+    @ready.last() == Change { ..old change, at: @clock() }
+  }
+
+  // Rule 5. Other changes wait, so that they can be merged or vanish.
+  claim sends_nothing_early(old @coalescer, old @ready, old change, @coalescer, @ready)
 
   // No true history is refused. There's a view in which it makes no sense, however that began.
   claim if fails {
@@ -71,6 +88,7 @@ pub fn Filter.accept(edit self, take change: Change) {
 pub fn Filter.tick(edit self, now: Time) {
   claim identical(@accepted, old @accepted) and identical(@taken, old @taken)
   claim @clock() == max((old self).clock(), now) and @window() == (old self).window()
+  claim sends_nothing_early(old @coalescer, old @ready, none, @coalescer, @ready)
 
   @coalescer.advance(now, edit @ready)
 }
@@ -78,7 +96,7 @@ pub fn Filter.tick(edit self, now: Time) {
 // What has been sent since the last call.
 pub fn Filter.take_output(edit self) -> List<Change> {
   claim identical(@accepted, old @accepted) and identical(@taken, old @taken + result)
-  claim @clock() == (old self).clock() and @window() == (old self).window()
+  claim identical(result, old @ready) and identical(@coalescer, old @coalescer)
 
   // Rule 2. Each change that has gone out made sense when it did. So nothing came before its parent
   // or after its parent's deletion.
@@ -92,6 +110,13 @@ pub fn Filter.take_output(edit self) -> List<Change> {
   claim every view: View {
     every start: Branch {
       if @is_true_history(start, view) { @is_up_to_date(start, view) }
+    }
+  }
+
+  // Rule 5. Nothing is held for an item that was created and deleted before its creation went out.
+  claim every view: View {
+    every start: Branch {
+      if @is_true_history(start, view) { @holds_no_trace(start, view) }
     }
   }
 

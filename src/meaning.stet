@@ -24,6 +24,13 @@ pub spec fn is_below(item: Item, top: Item) -> Bool {
   top.size < item.size and item[..top.size] == top
 }
 
+pub spec fn is_at_or_below(item: Item, top: Item) -> Bool { item == top or is_below(item, top) }
+
+// How many of the changes are to `top` or to something below it.
+pub spec fn count_within(changes: [Change], top: Item) -> Int {
+  changes.count(change => is_at_or_below(change.item, top))
+}
+
 // Any one variant with its product and its shop, and the name of any one field. None of them has
 // to exist. So what's true in every view is true of the whole catalog.
 pub data View { shop: Item, product: Item, variant: Item, field: Text }
@@ -72,6 +79,14 @@ pub spec fn Branch.after_all(self, changes: [Change], view: View) -> Branch {
 }
 
 pub type Level = shop | product | variant
+
+pub spec fn View.item(self, level: Level) -> Item {
+  match level {
+    :shop => @shop
+    :product => @product
+    :variant => @variant
+  }
+}
 
 pub spec fn Branch.state(self, level: Level) -> State {
   match level {

@@ -100,6 +100,34 @@ spec fn takes_in(
   }
 }
 
+// Whether all that was stamped after `latest` still waits, unless something below it wasn't.
+spec fn sends_only_up_to(
+  latest: Int,
+  before: Coalescer,
+  old_out: [Change],
+  after: Coalescer,
+  out: [Change],
+) -> Bool {
+  every top: Item {
+    every time: Time {
+      if latest < time { leaves_waiting(before, old_out, after, out, top, time) }
+    }
+  }
+}
+
+// Whether all that has been added to `out` is for the item or its parents.
+spec fn sends_only_along(item: Item, old_out: [Change], out: [Change]) -> Bool {
+  every top: Item {
+    is_at_or_below(item, top) or count_within(out, top) == count_within(old_out, top)
+  }
+}
+
+spec fn only_shrinks(before: SortedMap<Item, Held>, after: SortedMap<Item, Held>) -> Bool {
+  every item: Item {
+    after.get(item) is none or identical(after.get(item), before.get(item))
+  }
+}
+
 spec fn has_no_new_parent(held: SortedMap<Item, Held>, item: Item) -> Bool {
   every above: Item {
     if is_below(item, above) { not is_creation(held.get(above)) }
