@@ -22,10 +22,23 @@ Options is cli.Cli { file as "FILE", window as "-w --window TIME" }
 
 // Prints are buffered only until the next read, so nothing that has been sent waits for input.
 fn print_all(take changes: List<Change>) {
+  claim Console.print.calls.size == (old changes).size
+  claim before Console.print(line) {
+    (old changes).get(Console.print.calls.size) is some(change) and line == lines.format(change)
+  }
+
   for change in take changes { Console.print(lines.format(change)) }
 }
 
 fn pass_line(edit filter: Filter, line: [u8]) {
+  // A line is never skipped, unless it's blank.
+  claim if succeeds and not line.trim().is_empty() and lines.parse(line) returns event {
+    match event {
+      :tick(now) => filter.clock() == max((old filter).clock(), now)
+      :change(change) => identical(filter.accepted, (old filter).accepted + [change])
+    }
+  }
+
   if line.trim().is_empty() { return }
   match lines.parse(line) {
     :tick(now) => filter.tick(now)
@@ -58,10 +71,23 @@ fn pass_input(file: cli.FileOrDash?, edit filter: Filter) -> Stop? {
 }
 
 fn run(options: Options) -> Stop? {
+  // All that the filter gives out is printed, once and in order, before another line is handled.
+  claim never uses Stdout except [print_all]
+  claim before print_all(changes) {
+    print_all.calls.size + 1 == Filter.take_output.calls.size
+      and last Filter.take_output returned taken
+      and identical(taken, changes)
+  }
+
+  claim before pass_line(_, _) { print_all.calls.size == pass_line.calls.size }
+
+  // Rule 6. However the input ends, the filter is finished, and what it held is printed.
+  claim Filter.finish returned _
+  claim after Filter.finish(_) returned _ { print_all called }
+  claim before pass_line(_, _) { Filter.finish never called }
+
   var filter = Filter(options.window.ms())
   stop = pass_input(options.file, edit filter)
-
-  // However the input ended, the output has to add up to all the lines that were accepted.
   print_all(filter.finish())
   stop
 }
