@@ -105,3 +105,41 @@ pub spec fn Branch.left_at(self, changes: [Change], view: View, level: Level, st
     and before.after(last.item, last.action, view).state(level) != state
   max(@left_at(earlier, view, level, state), if leaves { last.at } else { -1 })
 }
+
+// Rule 2 in the spec's words, to show that being sound rules out what it should.
+pub proof fn sound_means_parents_first(start: Branch, changes: [Change], n: Int, view: View) {
+  require start.after_all(changes, view).is_sound(), 0 <= n < changes.size
+
+  spec before = start.after_all(changes[..n], view)
+  claim if changes[n].item == view.variant { before.product is :listed(_, _) }
+  claim if changes[n].item == view.product { before.shop is :listed(_, _) }
+
+  prove every size in 0..=changes.size { start.after_all(changes[..size], view).is_sound() } by {
+    stays_unsound(start, changes, size, view)
+  }
+}
+
+proof fn stays_unsound(start: Branch, changes: [Change], size: Int, view: View) {
+  require 0 <= size <= changes.size
+  claim if start.after_all(changes, view).is_sound() {
+    start.after_all(changes[..size], view).is_sound()
+  }
+
+  if size < changes.size {
+    stays_unsound(start, changes[..changes.size - 1], size, view)
+  }
+}
+
+// And it allows what it should, or the claims about true histories would say nothing.
+pub proof fn fair_changes_are_sound(branch: Branch, level: Level, action: Action, view: View) {
+  require branch.is_sound()
+  require level is not :product or branch.shop is :listed(_, _)
+  require level is not :variant or branch.product is :listed(_, _)
+  require match (branch.state(level), action) {
+    (:absent, :create(_)) | (:listed(_, _), :delete | :takedown) => true
+    (:listed(_, stock), :update(update)) => (update.adjustment?.before else stock) == stock
+    else => false
+  }
+
+  claim branch.after(view.item(level), action, view).is_sound()
+}
