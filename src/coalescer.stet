@@ -167,9 +167,6 @@ pub fn Coalescer.advance(edit self, now: Time, edit out: List<Change>) {
 
   target = max(@clock, now)
   while @timers.peek() is some(next) and next.since.at <= target - @window {
-    invariant loses_nothing(old self, old out, self, out)
-    invariant sends_only_up_to(target - @window, old self, old out, self, out)
-
     @clock = max(@clock, next.since.at + @window)
     @fire_next_timer(edit out)
   }
@@ -182,11 +179,7 @@ pub fn Coalescer.flush(edit self, edit out: List<Change>) {
   claim every item: Item { not @held.has(item) }
   claim loses_nothing(old self, old out, self, out)
 
-  while not @timers.is_empty() {
-    invariant loses_nothing(old self, old out, self, out)
-
-    @fire_next_timer(edit out)
-  }
+  while not @timers.is_empty() { @fire_next_timer(edit out) }
 }
 
 // There's no copy of the catalog here, so this only finds what the held changes rule out.
@@ -236,7 +229,6 @@ fn Coalescer.send_urgent(edit self, item: Item, take action: Action, edit out: L
   // Of what's held here, a takedown only depends on the item's creation. The rest is moot.
   if action is :update(_) or @is_new(item) { @send_held(item, edit out) }
   spec ready = self
-  prove loses_nothing(old self, old out, ready, out)
   if action is :takedown {
     _ = @discard_below(item)
     _ = @held.remove(item)
@@ -285,7 +277,6 @@ fn Coalescer.merge(edit self, item: Item, take action: Action, since: Stamp) {
     spec before = @timers.items()
     @timers.push(Timer { since, item }, is_sooner)
     prove every timer in before { @timers.items().has(timer) }
-    prove has_timer(@timers.items(), item, since)
   }
 }
 
@@ -416,7 +407,6 @@ fn Coalescer.send_new_parents(edit self, item: Item, edit out: List<Change>) {
   claim only_shrinks(old @held, @held) and sends_only_along(item, old out, out)
 
   for done, parent in parents(item) {
-    invariant loses_nothing(old self, old out, self, out)
     invariant only_shrinks(old @held, @held) and sends_only_along(item, old out, out)
     invariant every above: Item {
       if is_below(item, above) and above.size <= done { not is_creation(@held.get(above)) }

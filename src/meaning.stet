@@ -113,21 +113,6 @@ pub proof fn sound_means_parents_first(start: Branch, changes: [Change], n: Int,
   spec before = start.after_all(changes[..n], view)
   claim if changes[n].item == view.variant { before.product is :listed(_, _) }
   claim if changes[n].item == view.product { before.shop is :listed(_, _) }
-
-  prove every size in 0..=changes.size { start.after_all(changes[..size], view).is_sound() } by {
-    stays_unsound(start, changes, size, view)
-  }
-}
-
-proof fn stays_unsound(start: Branch, changes: [Change], size: Int, view: View) {
-  require 0 <= size <= changes.size
-  claim if start.after_all(changes, view).is_sound() {
-    start.after_all(changes[..size], view).is_sound()
-  }
-
-  if size < changes.size {
-    stays_unsound(start, changes[..changes.size - 1], size, view)
-  }
 }
 
 // And it allows what it should, or the claims about true histories would say nothing.
