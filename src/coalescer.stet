@@ -109,7 +109,8 @@ pub spec fn Run.catalog(self) -> Branch { @start.after_all(@accepted, @view) }
 
 pub spec fn Run.then(self, change: Change) -> Run { Run { ..self, accepted: @accepted + [change] } }
 
-// Whether `out` and then all that's held would take the index to just where the catalog is.
+// Whether `out` and then all that's held would take the index to just where the catalog is, and
+// nothing that's held is stamped later than a change that it stands for.
 pub spec fn Coalescer.accounts_for(self, run: Run, out: [Change]) -> Bool {
   bridges(pending(@held, run.view), run.index.after_all(out, run.view), run)
 }
@@ -123,18 +124,10 @@ pub fn Coalescer.accept(edit self, take change: Change, edit out: List<Change>) 
     out.last() == Change { ..old change, at: @clock }
   }
 
-  claim every run: Run {
-    if (old self).accounts_for(run, old out) {
-      if fails {
-        @accounts_for(run, out)
-      } else if run.then(old change).catalog().is_sound() {
-        @accounts_for(run.then(old change), out)
-      } else {
-        true
-      }
-    }
-  }
+  claim if succeeds { takes_in(old self, old out, old change, self, out) }
+  claim if fails { loses_nothing(old self, old out, self, out) }
 
+  // A change is only refused if there's a view in which it can't be true.
   claim if fails {
     any view: View {
       every run: Run {

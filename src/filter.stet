@@ -10,6 +10,7 @@ pub type Filter {
   pub readonly taken: ProofOnly<List<Change>> = proof_only([]),
 }
   claim @coalescer.is_on_time()
+  // What has been taken, what's ready and what's held add up to all that was accepted.
   claim every view: View {
     every start: Branch {
       if @is_true_history(start, view) { @coalescer.accounts_for(@run(start, view), @ready) }

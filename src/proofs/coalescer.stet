@@ -29,6 +29,7 @@ spec fn Pending.applied_to(self, index: Branch, field: Text) -> Branch {
   }
 }
 
+// Whether what's pending is just the difference between the index and the catalog.
 spec fn bridges(pending: Pending, index: Branch, run: Run) -> Bool {
   index.is_sound()
     and run.catalog().is_sound()
@@ -74,6 +75,7 @@ spec fn is_no_later(stamp: Stamp?, held: Held?) -> Bool {
     })
 }
 
+// Whether a step leaves every run accounted for.
 spec fn loses_nothing(
   before: Coalescer,
   old_out: [Change],
@@ -85,6 +87,7 @@ spec fn loses_nothing(
   }
 }
 
+// The same, for a step that adds `change` to the run.
 spec fn takes_in(
   before: Coalescer,
   old_out: [Change],
@@ -144,6 +147,7 @@ spec fn is_same_except(
   }
 }
 
+// Whether `after` is what should be held for an item once `action` is merged in.
 spec fn merges(before: Held?, action: Action, stamp: Stamp, after: Held?) -> Bool {
   is_restamped(before, action, stamp, after)
     and (after is none or after?.deletion is not none or after?.write is not none)
