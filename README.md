@@ -44,21 +44,38 @@ it holds. After a bad line or a signal it names the line, so that you can resume
 outright, or can't write its output (101, or 141 for a closed pipe), what it held is lost.
 
 ## What's proved and what's tested
-Proved:
-- Merging the changes to one item has the same effect on that item's existence, fields and stock as
-  applying them one by one. A creation and a deletion that meet cancel out.
-- After each change or tick, nothing that's still held is stamped a whole window ago, and merging
-  never moves an item's stamp later. That a change gets the right stamp, and is written out when it
-  stops being held, is only tested.
-- A sellout or a takedown that isn't refused is released at once, unmerged. That it's then printed,
-  after the changes that it depends on, is only tested.
+These are proved for any number of items and changes, any window and any starting catalog, as long
+as the accepted changes are a true history of that catalog. The claims are in
+[src/filter.stet](src/filter.stet), and [src/meaning.stet](src/meaning.stet) defines their terms.
+- Once the input ends, the output has left the same items, fields and stock as the input.
+- Each change that goes out makes sense when it does. So no item appears before its shop or product,
+  or after their deletion.
+- The output is never a whole window behind. After each line, if it shows an item's existence, stock
+  or field differently from the input, then it shows it as it was just before a change that's
+  stamped less than a window ago.
+- A sellout or a takedown goes out at once, unmerged, after the changes that it needs.
+- Nothing goes out for an item while all that's held at or below it is within its window, unless
+  there's a sellout or a takedown there, or the input ends. Nothing stays held for an item that's
+  created and deleted before its creation has gone out, unless its earlier deletion is still waiting.
+- No change in a true history is refused as a contradiction.
 
-Tested, by applying generated histories and their output to a plain catalog:
-- The whole output leaves the same catalog as the input, and no true history is refused.
-- No item appears before its shop or product, or after their deletion.
-- The index is never more than a window behind, and short-lived items never reach it.
+These are proved of the command, in [src/main.stet](src/main.stet):
+- Each change that the filter gives out is printed once, in order, before the next line is handled.
+- However the reading ends, all that's held is printed. That leaves out a panic, being killed and
+  output that can't be written.
 
-The JSON format, the exit codes and signals are tested too.
+The proofs start from the changes that were parsed, and end with those that are formatted. So these
+are only tested:
+- Reading and writing JSON, the options, the exit codes, and that a signal ends the reading.
+- That a burst leaves as one line, and that adjustments which cancel out send nothing.
+- That an item which is deleted and listed again gets a new window, in which it can vanish.
+- The order of unrelated items, the `at` on a line that waited, and that a sellout or a takedown
+  doesn't pull along its parents' edits.
+- That every contradiction among the held changes is noticed.
+
+The tests apply generated histories, with sellouts, takedowns and late stamps, to a plain catalog.
+They also compare each line and each refusal with a slow model of the filter. Some histories go
+through the whole command, and end in a bad line or a signal.
 
 In one trial, it took 550,000 changes a second to 5,000 busy items, in 13 MB. With 450,000 items
 held at once, it took 75,000 a second, in 300 MB.
