@@ -55,8 +55,9 @@ as the accepted changes are a true history of that catalog. The claims are in
   stamped less than a window ago.
 - A sellout or a takedown goes out at once, unmerged, after the changes that it needs.
 - Nothing goes out for an item while all that's held at or below it is within its window, unless
-  there's a sellout or a takedown there, or the input ends. Nothing stays held for an item that's
-  created and deleted before its creation has gone out, unless its earlier deletion is still waiting.
+  there's a sellout or a takedown there, or the input ends.
+- Nothing stays held for an item that neither the input nor the output now has. So a new item that's
+  deleted before its creation has gone out vanishes.
 - No change in a true history is refused as a contradiction.
 
 These are proved of the command, in [src/main.stet](src/main.stet):

@@ -114,7 +114,7 @@ pub fn Filter.take_output(edit self) -> List<Change> {
     }
   }
 
-  // Rule 5. Nothing is held for an item that was created and deleted before its creation went out.
+  // Rule 5. A new item that's deleted before its creation has gone out leaves nothing held.
   claim every view: View {
     every start: Branch {
       if @is_true_history(start, view) { @holds_no_trace(start, view) }
