@@ -46,10 +46,13 @@ fn pass_line(edit filter: Filter, line: [u8]) {
   }
 }
 
-// Why the run ended before its input did.
-data Stop { exit_code: u8, reason: Text }
+type Outcome =
+  | end_of_input
+  | canceled(after_line: Int)
+  | bad_line(number: Int, reason: Text)
+  | unreadable(io.Error)
 
-fn pass_input(file: cli.FileOrDash?, edit filter: Filter) -> Stop? {
+fn pass_input(file: cli.FileOrDash?, edit filter: Filter) -> Outcome {
   var number = 0
   io.reader_or_stdin(file?.path()).each_line(line => {
     number += 1
@@ -57,20 +60,17 @@ fn pass_input(file: cli.FileOrDash?, edit filter: Filter) -> Stop? {
     print_all(filter.take_output())
   }) catch e {
     return match e {
-      Malformed(problem) => Stop { exit_code: 1, reason: "line {number}: {problem.reason}" }
-      Conflict(conflict) => Stop { exit_code: 1, reason: "line {number}: {conflict.message}" }
-      io.Error { reason: :canceled, .. } => Stop {
-        exit_code: 2,
-        reason: "stopped after line {number}",
-      }
-      io.Error(problem) => Stop { exit_code: 2, reason: "{problem}" }
+      Malformed(problem) => :bad_line(number, problem.reason)
+      Conflict(conflict) => :bad_line(number, conflict.message)
+      io.Error { reason: :canceled, .. } => :canceled(number)
+      io.Error(problem) => :unreadable(problem)
     }
   }
 
-  none
+  :end_of_input
 }
 
-fn run(options: Options) -> Stop? {
+fn run(options: Options) -> Outcome {
   // All that the filter gives out is printed, once and in order, before another line is handled.
   claim never uses Stdout except [print_all]
   claim before print_all(changes) {
@@ -87,22 +87,28 @@ fn run(options: Options) -> Stop? {
   claim before pass_line(_, _) { Filter.finish never called }
 
   var filter = Filter(options.window.ms())
-  stop = pass_input(options.file, edit filter)
+  outcome = pass_input(options.file, edit filter)
   print_all(filter.finish())
-  stop
+  outcome
 }
 
-fn report(stop: Stop?) -> u8 {
-  Stop { exit_code, reason } = stop else return 0
-  io.report(exit_code, "coalesce: {system.unquoted_line(reason)}")
+// Says how the run ended, and returns the exit code.
+fn report(outcome: Outcome) -> u8 {
+  match outcome {
+    :end_of_input => 0
+    :canceled(number) => io.report(2, "coalesce: stopped after line {number}")
+    :bad_line(number, reason) =>
+      io.report(1, "coalesce: line {number}: {system.unquoted_line(reason)}")
+    :unreadable(problem) => io.report(2, "coalesce: {problem}")
+  }
 }
 
 fn main() -> u8 {
   options = cli.read<Options>("coalesce") catch e { return cli.report(e) }
 
   // A signal cancels the read, so `run` still sends what's held. The hour is for a slow reader.
-  (stop, received) = sockets.until_signal([:int, :term, :hup], 1h, () => run(options))
-  exit_code = if received is some(:pipe) { 0 } else { report(stop) }  // `| head` isn't an error.
+  (outcome, received) = sockets.until_signal([:int, :term, :hup], 1h, () => run(options))
+  exit_code = if received is some(:pipe) { 0 } else { report(outcome) }  // `| head` isn't an error.
   if received is some(signal) { Signals.exit_with_signal(signal) }
   exit_code
 }
