@@ -107,6 +107,19 @@ test "a reader that goes away ends the tool quietly with 141" with scenarios {
   })
 }
 
+test "Ctrl-C that also ends the reader doesn't name a line to resume from" with scenarios {
+  with_tool(() => {
+    process = start_command("")
+    process.type_text(sale(0, 4))
+    expect process.wait_for_exit(1s) is none
+
+    process.close_output()
+    process.signal(:int)
+    expect process.wait_for_exit(1s) == 141
+    expect process.stderr() == "coalesce: output was lost: it's closed\n"
+  })
+}
+
 // The format in README.md, written without src/lines.stet.
 fn line_of(change: Change) -> Text {
   (op, members) = match change.action {

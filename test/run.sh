@@ -24,6 +24,23 @@ check "the exit code" "$code" 143
 check "the message" "$(cat errors)" "coalesce: stopped after line 2"
 exec 3>&- 4<&-
 
+# A full disk stops the filter, though its input is still open.
+timeout 20 "$PROGRAM" < input > /dev/full 2> errors &
+pid=$!
+exec 3> input
+echo "$sellout" >&3
+code=0
+wait "$pid" || code=$?
+check "the exit code on a full disk" "$code" 101
+check "its message" "$(cat errors)" "coalesce: output was lost: the disk is full"
+exec 3>&-
+
+# A bad line isn't named as the place to resume if what came before it was lost.
+code=0
+printf '%s\n' "$edit" bad | "$PROGRAM" > /dev/full 2> errors || code=$?
+check "the exit code for a bad line on a full disk" "$code" 101
+check "its message" "$(cat errors)" "coalesce: output was lost: the disk is full"
+
 # A sale of a million changes to 1,000 products, each of which sells out and is restocked.
 awk 'BEGIN {
   for (n = 0; n < 1000000; n++) {
