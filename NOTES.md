@@ -22,6 +22,7 @@ The spec is a brief, so these were decided here.
    within the window vanishes altogether.
 6. Nothing that's held is lost when the input ends or turns out to be bad, or when the filter is
    asked to stop.
+7. If output is lost, the filter stops reading, and doesn't name a line to resume from.
 
 ## Other rules
 - The window runs from an item's first held change, and later ones don't extend it. A change made at

@@ -51,6 +51,7 @@ type Outcome =
   | canceled(after_line: Int)
   | bad_line(number: Int, reason: Text)
   | unreadable(io.Error)
+  | output_lost(system.FsError)
 
 fn pass_input(file: cli.FileOrDash?, edit filter: Filter) -> Outcome {
   var number = 0
@@ -86,6 +87,10 @@ fn run(options: Options) -> Outcome {
   claim after Filter.finish(_) returned _ { print_all called }
   claim before pass_line(_, _) { Filter.finish never called }
 
+  // Rule 7. All that was printed is known to have been written, or else the outcome says so.
+  claim after print_all(_) returned _ { Stdout.flush called }
+  claim (result is :output_lost(_)) == Stdout.flush returned :failed(_)
+
   var filter = Filter(options.window.ms())
   outcome = pass_input(options.file, edit filter)
   print_all(filter.finish())
@@ -100,6 +105,8 @@ fn report(outcome: Outcome) -> u8 {
     :bad_line(number, reason) =>
       io.report(1, "coalesce: line {number}: {system.unquoted_line(reason)}")
     :unreadable(problem) => io.report(2, "coalesce: {problem}")
+    :output_lost(reason) =>
+      io.report(if reason is :closed { 141 } else { 101 }, "coalesce: output was lost: {reason}")
   }
 }
 

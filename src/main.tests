@@ -1,10 +1,11 @@
 // These tests run the real main on a simulated machine.
 import json
 import random
+import system { FakeStdin }
 import unix
 import server/scenarios { CommandResult, becomes_true, run_command, start_command }
 import ./change { Action, Fields, Listing, Time, Update }
-import ./histories { Step, history_of }
+import ./histories { Small, Step, history_of }
 import ./model { Model }
 
 fn with_tool(scene: fn()) {
@@ -246,4 +247,76 @@ test "each signal sends all that's held of a long history" with scenarios {
     expect process.wait_for_exit(1s) == exit_code and process.stdout() == rest_of(model)
     expect process.stderr() == "coalesce: stopped after line {input.count("\n")}\n"
   })
+}
+
+type Finale = close_input | bad_line | signal
+
+test "however a run ends, it only names a line or succeeds if its reader got everything" (
+  steps: List<Step>,
+  window: u8,
+  finale: Finale,
+) with scenarios {
+  var model = Model(window)
+  input = input_of(history_of(steps).changes, edit model)
+  is_lost = rest_of(model) != model.out.map(line_of).join("")
+  with_tool(() => {
+    process = start_command("-w {window}ms")
+    process.type_text(input)
+    expect process.wait_for_exit(1s) is none
+
+    process.close_output()
+    match finale {
+      :close_input => process.close_input()
+      :bad_line => process.type_text("bad\n")
+      :signal => process.signal(:term)
+    }
+
+    expect process.wait_for_exit(1s) == match finale {
+      _ if is_lost => 141
+      :close_input => 0
+      :bad_line => 1
+      :signal => 143
+    }
+
+    expect process.stderr().contains("line") == (not is_lost and finale is not :close_input)
+  })
+}
+
+// Standard output on a disk with room for only so many lines. Like the real one, it only reports a
+// loss when it's flushed.
+shared type SmallDisk { room: Int }
+
+SmallDisk is Console {
+  fn print(edit self, _text: Str) { @room -= 1 }
+
+  fn line(edit self, _text: LogLine) { @room -= 1 }
+}
+
+SmallDisk is system.Stdout {
+  fn write(edit self, _data: [u8]) { panic("the filter only prints lines") }
+
+  fn write_unbuffered(edit self, _data: [u8], _more_ms: Int) -> Stdout.write_unbuffered {
+    panic("the filter only prints lines")
+  }
+
+  fn flush(edit self) -> Stdout.flush {
+    if @room < 0 { :failed(:full) } else { :done }
+  }
+}
+
+test "wherever the disk fills up, the filter doesn't wait for another line" (
+  steps: List<Step>,
+  window: u8,
+  room: Small,
+) with Stdin = FakeStdin.new([]), Stdout, Console = SmallDisk { room } {
+  var model = Model(window), lines_after_loss = 0
+  for n, change in history_of(steps).changes {
+    if model.out.size > room { lines_after_loss += 1 }
+    Stdin.after(1s * (n + 1), input_of([change], edit model))
+  }
+
+  model.flush()
+  outcome = run(Options { file: none, window: Duration.from_ms(window) })
+  expect outcome == if model.out.size > room { :output_lost(:full) } else { :end_of_input }
+  expect Stdin.scheduled.size == lines_after_loss
 }
