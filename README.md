@@ -40,8 +40,10 @@ catalog, so it only notices a contradiction, such as an edit after a deletion, a
 ## Stopping
 It exits with 0 at the end of the input, 1 at a malformed or contradictory line, and 2 for a wrong
 option or unreadable input. In each case, and on SIGINT, SIGTERM or SIGHUP, it first sends all that
-it holds. After a bad line or a signal it names the line, so that you can resume. If it's killed
-outright, or can't write its output (101, or 141 for a closed pipe), what it held is lost.
+it holds. After a bad line or a signal it names the line, so that you can resume.
+
+If it can't write its output, it stops reading and exits with 101, or 141 for a closed pipe. What it
+held is then lost, so it names no line. The same goes if it's killed outright, as by a second Ctrl-C.
 
 ## What's proved and what's tested
 These are proved for any number of items and changes, any window and any starting catalog, as long

@@ -20,7 +20,6 @@ data Options {
 
 Options is cli.Cli { file as "FILE", window as "-w --window TIME" }
 
-// Prints are buffered only until the next read, so nothing that has been sent waits for input.
 fn print_all(take changes: List<Change>) {
   claim Console.print.calls.size == (old changes).size
   claim before Console.print(line) {
@@ -28,6 +27,13 @@ fn print_all(take changes: List<Change>) {
   }
 
   for change in take changes { Console.print(lines.format(change)) }
+}
+
+data OutputLost { reason: system.FsError }
+
+// A print only fills a buffer and can't fail. This fails if any print so far has been lost.
+fn flush_output() {
+  if Stdout.flush() is :failed(reason) { fail OutputLost { reason } }
 }
 
 fn pass_line(edit filter: Filter, line: [u8]) {
@@ -55,16 +61,23 @@ type Outcome =
 
 fn pass_input(file: cli.FileOrDash?, edit filter: Filter) -> Outcome {
   var number = 0
-  io.reader_or_stdin(file?.path()).each_line(line => {
-    number += 1
-    pass_line(edit filter, line)
-    print_all(filter.take_output())
-  }) catch e {
+  {
+    var input = io.reader_or_stdin(file?.path())
+    while input.read_line() is some(line) {
+      number += 1
+      pass_line(edit filter, line)
+      print_all(filter.take_output())
+
+      // Before taking more input, make sure that the output still goes somewhere.
+      if not input.buffered().has('\n') { flush_output() }
+    }
+  } catch e {
     return match e {
       Malformed(problem) => :bad_line(number, problem.reason)
       Conflict(conflict) => :bad_line(number, conflict.message)
       io.Error { reason: :canceled, .. } => :canceled(number)
       io.Error(problem) => :unreadable(problem)
+      OutputLost(lost) => :output_lost(lost.reason)
     }
   }
 
@@ -73,7 +86,7 @@ fn pass_input(file: cli.FileOrDash?, edit filter: Filter) -> Outcome {
 
 fn run(options: Options) -> Outcome {
   // All that the filter gives out is printed, once and in order, before another line is handled.
-  claim never uses Stdout except [print_all]
+  claim never uses Stdout except [print_all, flush_output]
   claim before print_all(changes) {
     print_all.calls.size + 1 == Filter.take_output.calls.size
       and last Filter.take_output returned taken
@@ -94,6 +107,7 @@ fn run(options: Options) -> Outcome {
   var filter = Filter(options.window.ms())
   outcome = pass_input(options.file, edit filter)
   print_all(filter.finish())
+  flush_output() catch lost { return :output_lost(lost.reason) }
   outcome
 }
 
@@ -115,7 +129,13 @@ fn main() -> u8 {
 
   // A signal cancels the read, so `run` still sends what's held. The hour is for a slow reader.
   (outcome, received) = sockets.until_signal([:int, :term, :hup], 1h, () => run(options))
-  exit_code = if received is some(:pipe) { 0 } else { report(outcome) }  // `| head` isn't an error.
-  if received is some(signal) { Signals.exit_with_signal(signal) }
+  if received is some(:pipe) { return 141 }  // `| head` needs no message.
+  exit_code = report(outcome)
+
+  // If output was lost, ending by the signal would look like a clean stop.
+  if received is some(signal) and outcome is not :output_lost(_) {
+    Signals.exit_with_signal(signal)
+  }
+
   exit_code
 }
