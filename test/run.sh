@@ -24,6 +24,22 @@ check "the exit code" "$code" 143
 check "the message" "$(cat errors)" "coalesce: stopped after line 2"
 exec 3>&- 4<&-
 
+# The input has ended, and SIGTERM comes while a slow reader takes what was held.
+awk 'BEGIN {
+  for (s = 0; s < 50000; s++) printf "{\"at\":0,\"op\":\"create\",\"shop\":\"s%d\"}\n", s
+}' > shops
+"$PROGRAM" shops > output 2> errors &
+pid=$!
+exec 4< output
+read -r line <&4
+kill -TERM "$pid"
+{ echo "$line"; cat <&4; } | cmp - shops
+code=0
+wait "$pid" || code=$?
+check "the exit code after a late signal" "$code" 143
+check "its message" "$(cat errors)" "coalesce: stopped after line 50000"
+exec 4<&-
+
 # A full disk stops the filter, though its input is still open.
 timeout 20 "$PROGRAM" < input > /dev/full 2> errors &
 pid=$!
