@@ -125,6 +125,9 @@ fn report(outcome: Outcome) -> u8 {
 }
 
 fn main() -> u8 {
+  // Ending by a signal without a word would look like being killed, with changes lost.
+  claim before Signals.exit_with_signal(_) { io.report called }
+
   options = cli.read<Options>("coalesce") catch e { return cli.report(e) }
 
   // A signal cancels the read, so `run` still sends what's held. The hour is for a slow reader.
