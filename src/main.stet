@@ -53,7 +53,7 @@ fn pass_line(edit filter: Filter, line: [u8]) {
 }
 
 type Outcome =
-  | end_of_input
+  | end_of_input(after_line: Int)
   | canceled(after_line: Int)
   | bad_line(number: Int, reason: Text)
   | unreadable(io.Error)
@@ -81,7 +81,7 @@ fn pass_input(file: cli.FileOrDash?, edit filter: Filter) -> Outcome {
     }
   }
 
-  :end_of_input
+  :end_of_input(number)
 }
 
 fn run(options: Options) -> Outcome {
@@ -112,10 +112,11 @@ fn run(options: Options) -> Outcome {
 }
 
 // Says how the run ended, and returns the exit code.
-fn report(outcome: Outcome) -> u8 {
+fn report(outcome: Outcome, is_signaled: Bool) -> u8 {
   match outcome {
-    :end_of_input => 0
-    :canceled(number) => io.report(2, "coalesce: stopped after line {number}")
+    :end_of_input(_) if not is_signaled => 0
+    :end_of_input(number) | :canceled(number) =>
+      io.report(2, "coalesce: stopped after line {number}")
     :bad_line(number, reason) =>
       io.report(1, "coalesce: line {number}: {system.unquoted_line(reason)}")
     :unreadable(problem) => io.report(2, "coalesce: {problem}")
@@ -133,7 +134,7 @@ fn main() -> u8 {
   // A signal cancels the read, so `run` still sends what's held. The hour is for a slow reader.
   (outcome, received) = sockets.until_signal([:int, :term, :hup], 1h, () => run(options))
   if received is some(:pipe) { return 141 }  // `| head` needs no message.
-  exit_code = report(outcome)
+  exit_code = report(outcome, is_signaled: received is not none)
 
   // If output was lost, ending by the signal would look like a clean stop.
   if received is some(signal) and outcome is not :output_lost(_) {

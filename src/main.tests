@@ -317,6 +317,7 @@ test "wherever the disk fills up, the filter doesn't wait for another line" (
 
   model.flush()
   outcome = run(Options { file: none, window: Duration.from_ms(window) })
-  expect outcome == if model.out.size > room { :output_lost(:full) } else { :end_of_input }
+  expect outcome
+    == if model.out.size > room { :output_lost(:full) } else { :end_of_input(steps.size) }
   expect Stdin.scheduled.size == lines_after_loss
 }
