@@ -63,13 +63,19 @@ as the accepted changes are a true history of that catalog. The claims are in
 - No change in a true history is refused as a contradiction.
 
 These are proved of the command, in [src/main.stet](src/main.stet):
+- Each line that's read is handled once, in order, and none is read after a bad one.
 - Each change that the filter gives out is printed once, in order, before the next line is handled.
-- However the reading ends, all that's held is printed. That leaves out a panic, being killed and
-  output that can't be written.
+- However the reading ends, all that's held is printed. That leaves out a panic and being killed.
+- A run ends by checking that its output was written, and counts as a loss if any such check failed.
+  No line is read after one has.
+- A run that stops at a bad line or a signal has the number of the last line that it handled.
 
 The proofs start from the changes that were parsed, and end with those that are formatted. So these
 are only tested:
-- Reading and writing JSON, the options, the exit codes, and that a signal ends the reading.
+- Reading and writing JSON, the options, the messages, the exit codes, and that a signal ends the
+  reading.
+- That lost output is noticed before the filter waits for more input.
+- That no other change goes out as a sellout or a takedown.
 - That a burst leaves as one line, and that adjustments which cancel out send nothing.
 - That an item which is deleted and listed again gets a new window, in which it can vanish.
 - The order of unrelated items, the `at` on a line that waited, and that a sellout or a takedown
@@ -78,7 +84,7 @@ are only tested:
 
 The tests apply generated histories, with sellouts, takedowns and late stamps, to a plain catalog.
 They also compare each line and each refusal with a slow model of the filter. Some histories go
-through the whole command, and end in a bad line or a signal.
+through the whole command, and end in a bad line, a signal, a closed pipe or a full disk.
 
 In one trial, it took 550,000 changes a second to 5,000 busy items, in 13 MB. With 450,000 items
 held at once, it took 75,000 a second, in 300 MB.

@@ -60,6 +60,30 @@ type Outcome =
   | output_lost(system.FsError)
 
 fn pass_input(file: cli.FileOrDash?, edit filter: Filter) -> Outcome {
+  // Each line is handled once and in order, and none is read after a bad line or a loss of output.
+  claim before pass_line(_, line) {
+    pass_line.calls.size + 1 == io.Reader.read_line.calls.size
+      and last io.Reader.read_line returned next
+      and next is some(text)
+      and line == text[..]
+  }
+
+  claim before io.Reader.read_line(_, _) {
+    pass_line.calls.size == io.Reader.read_line.calls.size
+      and pass_line never failed
+      and Stdout.flush never returned :failed(_)
+  }
+
+  // The line that's named is the last one that was handled, so it's safe to resume after it.
+  claim match result {
+    :end_of_input(number) => number == pass_line.calls.size
+      and pass_line never failed
+      and last io.Reader.read_line returned none
+    :canceled(number) => number == pass_line.calls.size and pass_line never failed
+    :bad_line(number, _) => number == pass_line.calls.size and pass_line failed _
+    :unreadable(_) | :output_lost(_) => pass_line never failed
+  }
+
   var number = 0
   {
     var input = io.reader_or_stdin(file?.path())
