@@ -6,11 +6,20 @@ The spec is a brief, so these were decided here.
 - **What is a takedown?** It's taken to be a deletion that can't wait, such as a moderator's. It
   removes the item, and doesn't just hide it.
 - **Does an item that's created and taken down within the window vanish?** The spec could be read
-  either way. Here every takedown goes out, so the item's creation goes out just before it.
+  either way. Here every takedown goes out, so the item's creation goes out just before it. That
+  shows the banned listing to the index for a moment. Sending neither would avoid that.
 - **How is a sellout known?** The filter joins a live stream and has no copy of the catalog. So each
   stock adjustment has to give the stock that's left, which can't be negative.
 - **Should a bad line stop the feed?** It does, since skipping it could leave the index wrong for
-  good. Everything before that line goes out first.
+  good. Everything before that line goes out first. So a takedown that comes just after the seller's
+  own deletion stops the feed, though it could be dropped as harmless.
+- **Can the feed repeat a line, or race with a takedown?** It's taken not to, and only what's held is
+  checked. So a variant that the input creates after its product's takedown is passed on. And if the
+  creation of a listed item is repeated, it cancels a deletion within its window, and the item stays
+  in the index. Catching those would take a record of which items exist.
+- **Should a stamp from far in the future be refused?** It's believed, since the stream's clock is
+  the only one. So one stamp in microseconds turns merging off until the filter is restarted. The
+  alternative is a limit on how far the clock may jump, which a long quiet spell could also exceed.
 
 ## Rules that must always hold
 1. Applying the output leaves exactly the same catalog as applying the input.
