@@ -60,6 +60,93 @@ test "a bad line ends the run, after all that came before it has gone out" with 
   })
 }
 
+fn stream(texts: [Str]) -> Text { texts.join("\n") + "\n" }
+
+fn expect_run(arguments: Str, input: Str, expected: CommandResult) {
+  with_tool(() => { expect run_command(arguments, input: input) == expected })
+}
+
+test "a takedown goes out in place of the seller's deletion, and the feed goes on" with scenarios {
+  input = stream([
+    `{"at":0,"op":"delete","shop":"ani","product":"tas"}`,
+    `{"at":300,"op":"takedown","shop":"ani","product":"tas"}`,
+    `{"at":400,"op":"update","shop":"budi","product":"kopi","by":-1,"stock":0}`,
+    `{"at":9000,"op":"tick"}`,
+  ])
+
+  output = stream([
+    `{"at":300,"op":"takedown","shop":"ani","product":"tas"}`,
+    `{"at":400,"op":"update","shop":"budi","product":"kopi","by":-1,"stock":0}`,
+  ])
+
+  expect_run("", input, CommandResult { stdout: output })
+}
+
+test "a takedown below a deleted shop leaves that deletion to wait" with scenarios {
+  input = stream([
+    `{"at":0,"op":"delete","shop":"ani"}`,
+    `{"at":300,"op":"takedown","shop":"ani","product":"tas","variant":"merah"}`,
+    `{"at":9000,"op":"tick"}`,
+  ])
+
+  output = stream([
+    `{"at":300,"op":"takedown","shop":"ani","product":"tas","variant":"merah"}`,
+    `{"at":5000,"op":"delete","shop":"ani"}`,
+  ])
+
+  expect_run("", input, CommandResult { stdout: output })
+}
+
+test "an item that's listed again after a late takedown waits as any creation does" with scenarios {
+  input = stream([
+    `{"at":0,"op":"delete","shop":"ani","product":"tas"}`,
+    `{"at":100,"op":"takedown","shop":"ani","product":"tas"}`,
+    `{"at":200,"op":"create","shop":"ani","product":"tas","fields":{"name":"Tas"}}`,
+    `{"at":300,"op":"update","shop":"ani","product":"tas","fields":{"price":90000}}`,
+    `{"at":9000,"op":"tick"}`,
+  ])
+
+  output = stream([
+    `{"at":100,"op":"takedown","shop":"ani","product":"tas"}`,
+    `{"at":2200,"op":"create","shop":"ani","product":"tas","fields":{"name":"Tas","price":90000}}`,
+  ])
+
+  expect_run("--window 2000ms", input, CommandResult { stdout: output })
+}
+
+test "a takedown of a variant that's gone follows its product's new listing" with scenarios {
+  input = stream([
+    `{"at":0,"op":"delete","shop":"ani","product":"tas"}`,
+    `{"at":100,"op":"create","shop":"ani","product":"tas","fields":{"name":"Tas baru"}}`,
+    `{"at":200,"op":"takedown","shop":"ani","product":"tas","variant":"merah"}`,
+    `{"at":9000,"op":"tick"}`,
+  ])
+
+  output = stream([
+    `{"at":200,"op":"delete","shop":"ani","product":"tas"}`,
+    `{"at":200,"op":"create","shop":"ani","product":"tas","fields":{"name":"Tas baru"}}`,
+    `{"at":200,"op":"takedown","shop":"ani","product":"tas","variant":"merah"}`,
+  ])
+
+  expect_run("", input, CommandResult { stdout: output })
+}
+
+test "an edit below a deleted shop is still refused after a takedown there" with scenarios {
+  input = stream([
+    `{"at":0,"op":"delete","shop":"ani"}`,
+    `{"at":100,"op":"takedown","shop":"ani","product":"tas"}`,
+    `{"at":200,"op":"update","shop":"ani","product":"batik","fields":{"price":1000}}`,
+  ])
+
+  output = stream([
+    `{"at":100,"op":"takedown","shop":"ani","product":"tas"}`,
+    `{"at":200,"op":"delete","shop":"ani"}`,
+  ])
+
+  stderr = "coalesce: line 3: the item's shop or product doesn't exist\n"
+  expect_run("", input, CommandResult { exit_code: 1, stdout: output, stderr })
+}
+
 test "a wrong command line or a missing file exits with 2" with scenarios {
   with_tool(() => {
     expect run_command("x")
