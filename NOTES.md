@@ -32,6 +32,8 @@ The spec is a brief, so these were decided here.
 6. Nothing that's held is lost when the input ends or turns out to be bad, or when the filter is
    asked to stop.
 7. If output is lost, the filter stops reading, and doesn't name a line to resume from.
+8. A well-formed takedown never stops the feed, even if its item is already gone. Rules 1 to 4 hold
+   for streams with such takedowns too.
 
 ## Other rules
 - The window runs from an item's first held change, and later ones don't extend it. A change made at

@@ -3,14 +3,15 @@ import ./change { Change, Item, Listing }
 
 pub data Catalog { listings: Map<Item, Listing> = Map() }
 
-// The change makes no sense for the catalog as it is.
+// The change makes no sense for the catalog as it is. A takedown always makes sense.
 pub data Inapplicable { change: Change }
 
 pub fn Catalog.apply(edit self, change: Change) {
   item = change.item
   has_parent = item.size == 1 or @listings.has(copy item[..item.size - 1])
   is_creation = change.action is :create(_)
-  if not has_parent or @listings.has(item) == is_creation { fail Inapplicable { change } }
+  fits = has_parent and @listings.has(item) != is_creation
+  if not fits and change.action is not :takedown { fail Inapplicable { change } }
 
   match change.action {
     :create(listing) => @listings[item] = listing

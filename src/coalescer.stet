@@ -122,7 +122,10 @@ pub fn Coalescer.accept(edit self, take change: Change, edit out: List<Change>) 
   claim @is_on_time() and @clock == max(old @clock, (old change).at) and @window == old @window
   claim if succeeds and is_sellout_or_takedown((old change).action) {
     out.last() == Change { ..old change, at: @clock }
+      and creates_path_to((old change).item, old self, old out, out[..out.size - 1])
   }
+
+  claim if (old change).action is :takedown { succeeds }
 
   claim if succeeds { takes_in(old self, old out, old change, self, out) }
   claim if fails { loses_nothing(old self, old out, self, out) }
@@ -216,12 +219,14 @@ fn Coalescer.send_urgent(edit self, item: Item, take action: Action, edit out: L
   }
 
   claim only_shrinks(old @held, @held) and sends_only_along(item, old out, out)
+  claim out.size > 0 and creates_path_to(item, old self, old out, out[..out.size - 1])
 
   @send_new_parents(item, edit out)
 
   // Of what's held here, a takedown only depends on the item's creation. The rest is moot.
   if action is :update(_) or @is_new(item) { @send_held(item, edit out) }
   spec ready = self
+  prove creates_path_to(item, old self, old out, out) by { having_created(ready, out, item) }
   if action is :takedown {
     _ = @discard_below(item)
     _ = @held.remove(item)

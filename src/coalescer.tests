@@ -130,7 +130,7 @@ test "a change that contradicts what's held is refused" {
   deleted = on(0, "s/p", :delete)
   expect output_of([deleted, on(1, "s/p/v", created())]) fails :no_parent
   expect output_of([on(0, "s", created()), on(1, "s/p/v", created())]) fails :no_parent
-  expect output_of([deleted, on(1, "s/p", each(priced(1), :delete, :takedown))]) fails :no_item
+  expect output_of([deleted, on(1, "s/p", each(priced(1), :delete))]) fails :no_item
   expect output_of([on(0, "s/p", created()), on(1, "s/p/v", priced(1))]) fails :no_item
   expect output_of([on(0, "s/p", priced(1)), on(1, "s/p", created())]) fails :exists
   expect output_of([on(0, "s/p/v", created()), on(1, "s/p", created())]) fails :exists

@@ -64,9 +64,24 @@ pub fn Filter.accept(edit self, take change: Change) {
   claim identical(@taken, old @taken)
   claim @clock() == max((old self).clock(), (old change).at) and @window() == (old self).window()
 
-  // Rule 4. A sellout or a takedown is sent at once, as it came. By rule 2, so is what it needs.
+  // Rule 8. A takedown is never refused, whatever came before it.
+  claim if (old change).action is :takedown { succeeds }
+
+  // Rule 4. A sellout or a takedown is sent at once, as it came.
   claim if succeeds and is_sellout_or_takedown((old change).action) {
     @ready.last() == Change { ..old change, at: @clock() }
+  }
+
+  // It follows the creations of its item, product and shop. Rule 2 doesn't say that of a takedown.
+  claim if succeeds and is_sellout_or_takedown((old change).action) {
+    every view: View {
+      every start: Branch {
+        if (old self).is_true_history(start, view) {
+          index = start.after_all(@taken, view).after_all(@ready[..@ready.size - 1], view)
+          index.has_path_to((old change).item, start.after_all(old @accepted, view), view)
+        }
+      }
+    }
   }
 
   // Rule 5. Other changes wait, so that they can be merged or vanish.

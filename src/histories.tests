@@ -41,7 +41,8 @@ fn action_for(move: Move, stock: Int, number: Int) -> Action {
   }
 }
 
-// A step whose item doesn't exist creates it instead, or its first missing parent.
+// A step whose item doesn't exist creates it instead, or its first missing parent. But a takedown
+// comes whether or not its item exists.
 pub fn history_of(steps: [Step]) -> History { history_at(steps, step => step.place.item()) }
 
 fn history_at(steps: [Step], item_of: fn(Step) -> Item) -> History {
@@ -54,10 +55,16 @@ fn history_at(steps: [Step], item_of: fn(Step) -> Item) -> History {
   for number, step in steps {
     now += step.wait
     var item = item_of(step)
-    while item.size > 1 and not catalog.listings.has(copy item[..item.size - 1]) { _ = item.pop() }
     action: Action = match catalog.listings.get(item) {
       some(listing) => action_for(step.move, listing.stock, number)
-      none => :create(Listing { fields: field("born", number), stock: number % 3 })
+      none if step.move is :takedown => :takedown
+      none => {
+        while item.size > 1 and not catalog.listings.has(copy item[..item.size - 1]) {
+          _ = item.pop()
+        }
+
+        :create(Listing { fields: field("born", number), stock: number % 3 })
+      }
     }
 
     change = Change { at: now - step.lateness, item, action }

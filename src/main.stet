@@ -45,6 +45,13 @@ fn pass_line(edit filter: Filter, line: [u8]) {
     }
   }
 
+  // Rule 8. A well-formed takedown never stops the feed.
+  claim if lines.parse(line) returns event
+      and event is :change(change)
+      and change.action is :takedown {
+    succeeds
+  }
+
   if line.trim().is_empty() { return }
   match lines.parse(line) {
     :tick(now) => filter.tick(now)

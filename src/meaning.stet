@@ -5,6 +5,7 @@ import ./change { Action, Change, Item }
 
 // An item as the catalog has it, seen through one of its fields. Claims cover every field's name.
 // It's broken once it has had a change that made no sense, such as an update while it was absent.
+// A takedown always makes sense.
 pub type State = absent | listed(value: json.RawJson?, stock: Int) | broken
 
 pub spec fn applied(state: State, action: Action, name: Text) -> State {
@@ -15,7 +16,7 @@ pub spec fn applied(state: State, action: Action, name: Text) -> State {
       adjustment = update.adjustment else return :listed(new_value, stock)
       if adjustment.before == stock { :listed(new_value, adjustment.after) } else { :broken }
     }
-    (:listed(_, _), :delete | :takedown) => :absent
+    (:listed(_, _), :delete | :takedown) | (:absent, :takedown) => :absent
     else => :broken
   }
 }
@@ -96,6 +97,15 @@ pub spec fn Branch.state(self, level: Level) -> State {
   }
 }
 
+// Whether this has the item, its product and its shop, as far as `catalog` has them.
+pub spec fn Branch.has_path_to(self, item: Item, catalog: Branch, view: View) -> Bool {
+  every level: Level {
+    if is_at_or_below(item, view.item(level)) and catalog.state(level) is :listed(_, _) {
+      @state(level) is :listed(_, _)
+    }
+  }
+}
+
 // The latest stamp on any change that took the item at `level` out of `state`, or -1 if none did.
 pub spec fn Branch.left_at(self, changes: [Change], view: View, level: Level, state: State) -> Int {
   last = changes.last() else return -1
@@ -106,13 +116,16 @@ pub spec fn Branch.left_at(self, changes: [Change], view: View, level: Level, st
   max(@left_at(earlier, view, level, state), if leaves { last.at } else { -1 })
 }
 
-// Rule 2 in the spec's words, to show that being sound rules out what it should.
+// Rule 2 in the spec's words, to show that being sound rules out what it should. Only a takedown
+// can name an item that has no parent, and that changes nothing.
 pub proof fn sound_means_parents_first(start: Branch, changes: [Change], n: Int, view: View) {
   require start.after_all(changes, view).is_sound(), 0 <= n < changes.size
 
   spec before = start.after_all(changes[..n], view)
-  claim if changes[n].item == view.variant { before.product is :listed(_, _) }
-  claim if changes[n].item == view.product { before.shop is :listed(_, _) }
+  spec is_idle_takedown =
+    changes[n].action is :takedown and start.after_all(changes[..n + 1], view) == before
+  claim if changes[n].item == view.variant { before.product is :listed(_, _) or is_idle_takedown }
+  claim if changes[n].item == view.product { before.shop is :listed(_, _) or is_idle_takedown }
 }
 
 // And it allows what it should, or the claims about true histories would say nothing.
@@ -127,4 +140,13 @@ pub proof fn fair_changes_are_sound(branch: Branch, level: Level, action: Action
   }
 
   claim branch.after(view.item(level), action, view).is_sound()
+}
+
+// Any takedown can be part of a true history, and one of an item that's gone changes nothing.
+pub proof fn takedowns_are_sound(branch: Branch, level: Level, view: View) {
+  require branch.is_sound()
+
+  spec after = branch.after(view.item(level), :takedown, view)
+  claim after.is_sound() and after.state(level) is :absent
+  claim if branch.state(level) is :absent { after == branch }
 }

@@ -27,7 +27,7 @@ fn is_fresh(index: Catalog, item: Item, past: [Catalog], changes: [Change], cuto
   true
 }
 
-// Rules 1 to 4 and 6. `Catalog.apply` fails if an item comes without its parent.
+// Rules 1 to 4, 6 and 8. `Catalog.apply` fails if an item comes without its parent.
 fn check_rules(history: History, window: Time) {
   var coalescer = Coalescer(window), index = history.start, past: List<Catalog> = [history.start]
   var clock = 0
@@ -41,7 +41,17 @@ fn check_rules(history: History, window: Time) {
     expect out.all(sent => clock <= sent.at <= max(clock, change.at))
     clock = max(clock, change.at)
 
-    for sent in out { index.apply(sent) }
+    for sent in out {
+      // The index takes any takedown, so check that this one hasn't overtaken a creation.
+      if sent.action is :takedown {
+        expect past[n].listings.all(
+          (item, _) => index.listings.has(item) or not is_at_or_below(sent, item)
+        )
+      }
+
+      index.apply(sent)
+    }
+
     if is_sellout_or_takedown(change) { expect out.last() == Change { ..change, at: clock } }
     expect out.count(is_sellout_or_takedown) == if is_sellout_or_takedown(change) { 1 } else { 0 }
     for place in Place.all {

@@ -103,6 +103,15 @@ spec fn takes_in(
   }
 }
 
+// Whether `out` leaves the index with the item, its product and its shop, where they're listed.
+spec fn creates_path_to(item: Item, before: Coalescer, old_out: [Change], out: [Change]) -> Bool {
+  every run: Run {
+    if before.accounts_for(run, old_out) {
+      run.index.after_all(out, run.view).has_path_to(item, run.catalog(), run.view)
+    }
+  }
+}
+
 // Whether all that was stamped after `latest` still waits, unless something below it wasn't.
 spec fn sends_only_up_to(
   latest: Int,
@@ -157,6 +166,12 @@ spec fn merges(before: Held?, action: Action, stamp: Stamp, after: Held?) -> Boo
         expected is :broken or effect(after, start, name) == expected
       }
     }
+}
+
+// The index only lacks a listed item while its creation is held.
+proof fn having_created(coalescer: Coalescer, out: [Change], item: Item) {
+  require has_no_new_parent(coalescer.held, item), not is_creation(coalescer.held.get(item))
+  claim creates_path_to(item, coalescer, out, out)
 }
 
 // An urgent change can go straight out, once what it depends on has.
