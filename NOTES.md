@@ -1,22 +1,6 @@
 # Notes
 
 ## Open questions
-The spec is a brief, so these were decided here.
-
-- **What is a takedown?** It's taken to be a deletion that can't wait, such as a moderator's. It
-  removes the item, and doesn't just hide it.
-- **Does an item that's created and taken down within the window vanish?** The spec could be read
-  either way. Here every takedown goes out, so the item's creation goes out just before it. That
-  shows the banned listing to the index for a moment. Sending neither would avoid that.
-- **How is a sellout known?** The filter joins a live stream and has no copy of the catalog. So each
-  stock adjustment has to give the stock that's left, which can't be negative.
-- **Should a bad line stop the feed?** It does, since skipping it could leave the index wrong for
-  good. Everything before that line goes out first. So a takedown that comes just after the seller's
-  own deletion stops the feed, though it could be dropped as harmless.
-- **Can the feed repeat a line, or race with a takedown?** It's taken not to, and only what's held is
-  checked. So a variant that the input creates after its product's takedown is passed on. And if the
-  creation of a listed item is repeated, it cancels a deletion within its window, and the item stays
-  in the index. Catching those would take a record of which items exist.
 - **Should a stamp from far in the future be refused?** It's believed, since the stream's clock is
   the only one. So one stamp in microseconds turns merging off until the filter is restarted. The
   alternative is a limit on how far the clock may jump, which a long quiet spell could also exceed.
@@ -44,6 +28,11 @@ The spec is a brief, so these were decided here.
 - Changes are merged in the order of their lines, whatever their stamps.
 - A sellout pulls along its item's held changes and its parents' held creations, but not their edits.
   A restock waits like any other change, and creating an item with no stock isn't a sellout.
+- Every takedown goes out, after the held creations of its shop, its product and its item. So a new
+  item that's taken down doesn't vanish, and the index sees it for a moment.
+- A takedown of an item whose deletion is held goes out in that deletion's place. If the item is then
+  listed again, that waits as any creation does.
+- A takedown leaves a held deletion of its shop or product to wait, unless a creation pulls it along.
 - A creation that has been pulled along can no longer vanish.
 - A deletion or a takedown drops the held edits of its item, and all that's held below it. A deletion
   then goes out when the earliest of those was due.

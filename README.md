@@ -25,7 +25,7 @@ item by strings: a `shop`, a `shop` and a `product`, or those and a `variant`.
 | `create` | `fields`, `stock` (0 if left out) | A new item. |
 | `update` | `fields`, and `by` with `stock` | Sets those fields, and adjusts the stock `by` an amount, which leaves `stock`. It's a **sellout** if it takes the stock down to 0. |
 | `delete` | | Removes the item and all below it. |
-| `takedown` | | The same, but it can't wait. |
+| `takedown` | | The same, but it can't wait. It always goes out, and changes nothing if the item is already gone. |
 | `tick` | | Only moves the clock. It names no item, and isn't passed on. |
 
 `fields` is an object of any JSON values, and a field's latest value wins. A shop has no stock.
@@ -34,8 +34,10 @@ The output has the same format, with `at` set to the time at which each line lef
 The clock is the latest `at` so far. The wall clock has no say, so **send ticks when the stream is
 quiet**, or held changes stay until the next line or the end of the input.
 
-The input has to be a true history of the catalog, though it may start anywhere. The filter keeps no
-catalog, so it only notices a contradiction, such as an edit after a deletion, among what it holds.
+Takedowns apart, the input has to be a true history of the catalog, though it may start anywhere.
+The filter keeps no catalog, so it only notices a contradiction, such as an edit after a deletion,
+among what it holds. **Don't repeat a line.** A repeated creation can cancel a real deletion, and the
+item then stays in the index.
 
 ## Stopping
 It exits with 0 at the end of the input, 1 at a malformed or contradictory line, and 2 for a wrong
@@ -47,11 +49,12 @@ held is then lost, so it names no line. The same goes if it's killed outright, a
 
 ## What's proved and what's tested
 These are proved for any number of items and changes, any window and any starting catalog, as long
-as the accepted changes are a true history of that catalog. The claims are in
-[src/filter.stet](src/filter.stet), and [src/meaning.stet](src/meaning.stet) defines their terms.
+as the accepted changes are a true history of that catalog. That may have takedowns of items that are
+already gone. The claims are in [src/filter.stet](src/filter.stet), and
+[src/meaning.stet](src/meaning.stet) defines their terms.
 - Once the input ends, the output has left the same items, fields and stock as the input.
 - Each change that goes out makes sense when it does. So no item appears before its shop or product,
-  or after their deletion.
+  or after their deletion. Only a takedown can name such an item, and it then changes nothing.
 - The output is never a whole window behind. After each line, if it shows an item's existence, stock
   or field differently from the input, then it shows it as it was just before a change that's
   stamped less than a window ago.
@@ -60,7 +63,8 @@ as the accepted changes are a true history of that catalog. The claims are in
   there's a sellout or a takedown there, or the input ends.
 - Nothing stays held for an item that neither the input nor the output now has. So a new item that's
   deleted before its creation has gone out vanishes.
-- No change in a true history is refused as a contradiction.
+- No change in a true history is refused as a contradiction, and a takedown never is, whatever came
+  before it.
 
 These are proved of the command, in [src/main.stet](src/main.stet):
 - Each line that's read is handled once, in order, and none is read after a bad one.
@@ -80,11 +84,13 @@ are only tested:
 - That an item which is deleted and listed again gets a new window, in which it can vanish.
 - The order of unrelated items, the `at` on a line that waited, and that a sellout or a takedown
   doesn't pull along its parents' edits.
+- That a takedown goes out in place of its item's held deletion, and leaves a parent's to wait.
 - That every contradiction among the held changes is noticed.
 
-The tests apply generated histories, with sellouts, takedowns and late stamps, to a plain catalog.
-They also compare each line and each refusal with a slow model of the filter. Some histories go
-through the whole command, and end in a bad line, a signal, a closed pipe or a full disk.
+The tests apply generated histories to a plain catalog. Those have sellouts, late stamps, and
+takedowns of items that are listed or gone. The tests also compare each line and each refusal with a
+slow model of the filter. Some histories go through the whole command, and end in a bad line, a
+signal, a closed pipe or a full disk.
 
 In one trial, it took 550,000 changes a second to 5,000 busy items, in 13 MB. With 450,000 items
 held at once, it took 75,000 a second, in 300 MB.

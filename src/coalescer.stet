@@ -182,6 +182,9 @@ pub fn Coalescer.flush(edit self, edit out: List<Change>) {
 fn Coalescer.conflict(self, item: Item, action: Action) -> Conflict? {
   claim result is none or any view: View { rules_out(pending(@held, view), item, action, view) }
 
+  // A moderator may take down an item that's already gone.
+  if action is :takedown { return none }
+
   // This is the view that shows the conflict, if there is one.
   spec view = view_of(@first_below(item) else item)
   proof refusing(self, item, action, view)

@@ -121,6 +121,20 @@ test "a takedown of a new variant follows its product's deletion and new listing
     ]
 }
 
+test "a takedown goes out in place of its item's deletion, and again if it's repeated" {
+  expect output_of([on(0, "s/p", :delete), on(1, "s/p", :takedown), on(2, "s/p", :takedown)])
+    == [on(1, "s/p", :takedown), on(2, "s/p", :takedown)]
+}
+
+test "a takedown of an item that has vanished still follows its new shop" {
+  expect output_of([
+    on(0, "s", created()),
+    on(1, "s/p", created()),
+    on(2, "s/p", :delete),
+    on(3, "s/p/v", :takedown),
+  ]) == [on(3, "s", created()), on(3, "s/p/v", :takedown)]
+}
+
 test "a change that follows a sellout gets a whole window" {
   expect output_of([on(0, "s/p", moved(2, 1)), on(1, "s/p", moved(1, 0)), on(5, "s/p", priced(1))])
     == [on(1, "s/p", moved(2, 1)), on(1, "s/p", moved(1, 0)), on(15, "s/p", priced(1))]

@@ -310,6 +310,7 @@ spec fn is_gone(held: Held?, parent: Held?) -> Bool {
 // Each kind of conflict is a real one.
 proof fn refusing(coalescer: Coalescer, item: Item, action: Action, view: View) {
   require item == view.shop or item == view.product or item == view.variant
+  require action is not :takedown
 
   spec held = pending(coalescer.held, view)
   spec is_ruled_out = rules_out(held, item, action, view)
