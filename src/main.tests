@@ -147,6 +147,33 @@ test "an edit below a deleted shop is still refused after a takedown there" with
   expect_run("", input, CommandResult { exit_code: 1, stdout: output, stderr })
 }
 
+test "a stamp in microseconds stops the feed, and doesn't move the clock" with scenarios {
+  input = stream([
+    `{"at":1797000000000,"op":"update","shop":"ani","product":"kopi","by":-1,"stock":9}`,
+    `{"at":1797000000100,"op":"update","shop":"ani","product":"kopi","by":-2,"stock":7}`,
+    `{"at":1797000000200000,"op":"update","shop":"ani","product":"kopi","by":-1,"stock":6}`,
+  ])
+
+  output =
+    stream([`{"at":1797000000100,"op":"update","shop":"ani","product":"kopi","by":-3,"stock":7}`])
+
+  stderr = "coalesce: line 3: \"at\": is in milliseconds, and can't be over 99999999999999\n"
+  expect_run("", input, CommandResult { exit_code: 1, stdout: output, stderr })
+}
+
+test "fourteen nines is the latest stamp, even for a tick" with scenarios {
+  input = stream([
+    `{"at":99999999999998,"op":"update","shop":"ani","fields":{"open":true}}`,
+    `{"at":99999999999999,"op":"update","shop":"ani","fields":{"open":false}}`,
+    `{"at":100000000000000,"op":"tick"}`,
+  ])
+
+  output = stream([`{"at":99999999999999,"op":"update","shop":"ani","fields":{"open":false}}`])
+
+  stderr = "coalesce: line 3: \"at\": is in milliseconds, and can't be over 99999999999999\n"
+  expect_run("", input, CommandResult { exit_code: 1, stdout: output, stderr })
+}
+
 test "a wrong command line or a missing file exits with 2" with scenarios {
   with_tool(() => {
     expect run_command("x")
