@@ -16,7 +16,7 @@ test "each kind of line is written as it was read" {
     `{"at":3,"op":"update","shop":"s","fields":{"n":1.10e400,"tags":[{"a":1}],"promo":null}}`,
     `{"at":4,"op":"update","shop":"s","product":"p","by":-9223372036854775807,"stock":0}`,
     `{"at":5,"op":"delete","shop":"a/b\n"}`,
-    `{"at":9223372036854775807,"op":"takedown","shop":"s","product":"p"}`,
+    `{"at":99999999999999,"op":"takedown","shop":"s","product":"p"}`,
   )
   expect reformatted(text) == text
 }
@@ -46,6 +46,24 @@ test "a line that's wrong is refused with the reason" {
   expect problem(`"at":1,"op":"delete","shop":"s","variant":"v"`).contains(`needs its "product"`)
   expect problem(`"at":1,"op":"delete","shop":"s","fields":{}`).contains("only a create")
   expect problem(`"at":1,"op":"create","shop":"s","stock":1`) == "a shop has no stock"
+}
+
+test "a line of any kind is refused for its stamp just if that's over fourteen nines" {
+  kind = each(Op.all)
+  members = if kind is :tick { `,"op":"tick"` } else { ",\"op\":\"{kind.name}\",\"shop\":\"s\"" }
+  too_late = `"at": is in milliseconds, and can't be over 99999999999999`
+
+  // The least and the most that has so many digits, well past what an Int or a float can hold.
+  for digits in 1..=320 {
+    for at in ["1" + "0".repeat(digits - 1), "9".repeat(digits)] {
+      expect problem("\"at\":{at}{members}") == if digits > 14 { too_late } else { "no problem" }
+      expect not problem("\"at\":-{at}{members}").contains("milliseconds")
+    }
+  }
+
+  for at in ["1.797e15", "1797000000200000.5", "1e999"] {
+    expect problem("\"at\":{at}{members}") == too_late
+  }
 }
 
 test "a null id is refused, and not taken to mean the whole product" {

@@ -45,6 +45,10 @@ fn pass_line(edit filter: Filter, line: [u8]) {
     }
   }
 
+  // Rule 9. No line takes the clock past fourteen nines, and a malformed one changes nothing.
+  claim filter.clock() <= max((old filter).clock(), 99_999_999_999_999)
+  claim if fails Malformed(_) { identical(filter, old filter) }
+
   // Rule 8. A well-formed takedown never stops the feed.
   claim if lines.parse(line) returns event
       and event is :change(change)

@@ -299,7 +299,7 @@ fn rest_of(take model: Model) -> Text {
   model.out.map(line_of).join("")
 }
 
-type Ending = clean | cut_short | unknown_member | shop_with_stock | contradiction
+type Ending = clean | cut_short | unknown_member | shop_with_stock | wild_stamp | contradiction
 
 // A malformed line doesn't move the clock, though a contradictory one does.
 fn check_run(changes: [Change], window: Time, ending: Ending) {
@@ -313,6 +313,8 @@ fn check_run(changes: [Change], window: Time, ending: Ending) {
     :cut_short => input.add(`{"at":9000,"op":"delete","shop":"a"` + "\n")
     :unknown_member => input.add(`{"at":9000,"op":"delete","shop":"a","prodcut":"p"}` + "\n")
     :shop_with_stock => input.add(`{"at":9000,"op":"create","shop":"z","stock":1}` + "\n")
+    :wild_stamp =>
+      input.add(line_of(Change { at: 100_000_000_000_000 + at, item: ["z"], action: :delete }))
     :contradiction => {
       // With no window nothing is held, so nothing can be contradicted.
       if window == 0 { return }
