@@ -1,9 +1,7 @@
 # Notes
 
 ## Open questions
-- **Should a stamp from far in the future be refused?** It's believed, since the stream's clock is
-  the only one. So one stamp in microseconds turns merging off until the filter is restarted. The
-  alternative is a limit on how far the clock may jump, which a long quiet spell could also exceed.
+None.
 
 ## Rules that must always hold
 1. Applying the output leaves exactly the same catalog as applying the input.
@@ -25,7 +23,8 @@
   `t` goes out when the clock reaches `t` + window, before a line with that time is handled.
 - Changes go out in the order of their times, and then of their arrival, unless they're pulled along.
 - A line that's stamped before the clock is accepted, and its window runs from its own stamp. So
-  after one stamp from far in the future, changes pass unmerged, with that stamp, and aren't stuck.
+  after a wrong stamp that's far ahead but within the limit, changes pass unmerged, with that stamp,
+  and aren't stuck.
 - Changes are merged in the order of their lines, whatever their stamps.
 - A sellout pulls along its item's held changes and its parents' held creations, but not their edits.
   A restock waits like any other change, and creating an item with no stock isn't a sellout.

@@ -34,6 +34,10 @@ The output has the same format, with `at` set to the time at which each line lef
 The clock is the latest `at` so far. The wall clock has no say, so **send ticks when the stream is
 quiet**, or held changes stay until the next line or the end of the input.
 
+A line whose `at` is over 99999999999999 (fourteen nines) is malformed, which catches a stamp in
+microseconds. **A smaller wrong stamp is still believed.** If it's far ahead, later changes pass
+unmerged until their stamps catch up with it, or you restart the filter.
+
 Takedowns apart, the input has to be a true history of the catalog, though it may start anywhere.
 The filter keeps no catalog, so it only notices a contradiction, such as an edit after a deletion,
 among what it holds. **Don't repeat a line.** A repeated creation can cancel a real deletion, and the
@@ -68,6 +72,8 @@ already gone. The claims are in [src/filter.stet](src/filter.stet), and
 
 These are proved of the command, in [src/main.stet](src/main.stet):
 - Each line that's read is handled once, in order, and none is read after a bad one.
+- No line takes the clock past fourteen nines, and a malformed one changes nothing, not even the
+  clock.
 - Each change that the filter gives out is printed once, in order, before the next line is handled.
 - However the reading ends, all that's held is printed. That leaves out a panic and being killed.
 - A run ends by checking that its output was written, and counts as a loss if any such check failed.

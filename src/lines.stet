@@ -2,6 +2,9 @@
 import json { Json }
 import ./change { Action, Adjustment, Change, Fields, Id, Item, Listing, Stock, Time, Update }
 
+// A stamp in milliseconds is below this until the year 5138, and one in microseconds is above it.
+const max_at = 99_999_999_999_999
+
 // A tick only moves the clock.
 pub type Event = tick(Time) | change(Change)
 
@@ -28,7 +31,11 @@ Line is Json {
 
 // An unknown member is refused, since it couldn't be merged and would otherwise be lost.
 pub fn parse(text: [u8]) -> Event {
-  line = json.decode_strict<Line>(text) catch e { fail malformed_json(e) }
+  line = json.decode_strict<Line>(text) catch e {
+    fail if has_wild_stamp(text) { wild_stamp() } else { malformed_json(e) }
+  }
+
+  if line.at > max_at { fail wild_stamp() }
   action: Action = match line.op {
     :create => :create(listing_of(line))
     :update => :update(update_of(line))
@@ -55,6 +62,17 @@ pub fn parse(text: [u8]) -> Event {
 // The reader sees one line at a time, so the line number that it gives would mislead.
 fn malformed_json(error: json.Error) -> Malformed {
   Malformed { reason: error.public_message().replace(": line 1: ", ": ") }
+}
+
+fn wild_stamp() -> Malformed {
+  Malformed { reason: "\"at\": is in milliseconds, and can't be over {max_at}" }
+}
+
+// For a line that couldn't be decoded, whose `at` may be too large for an Int or even a float.
+fn has_wild_stamp(text: [u8]) -> Bool {
+  document = json.parse(text) catch _ { return false }
+  at = document.at("at").json()
+  at.get(0) is some('0'..='9') and (at.to_float() else F64.infinity()) > F64(max_at)
 }
 
 fn has_stock(line: Line) -> Bool { line.change_by is not none or line.stock is not none }
