@@ -1,7 +1,7 @@
 // These tests run the real main on a simulated machine.
 import json
 import random
-import system { FakeStdin }
+import system { FakeLog, FakeStdin, FsError }
 import unix
 import server/scenarios { CommandResult, becomes_true, run_command, start_command }
 import ./change { Action, Fields, Listing, Time, Update }
@@ -400,10 +400,13 @@ test "however a run ends, it only names a line or succeeds if its reader got eve
 
 // Standard output on a disk with room for only so many lines. Like the real one, it only reports a
 // loss when it's flushed.
-shared type SmallDisk { room: Int }
+shared type SmallDisk { room: Int, printed: Text = "" }
 
 SmallDisk is Console {
-  fn print(edit self, _text: Str) { @room -= 1 }
+  fn print(edit self, text: Str) {
+    @room -= 1
+    @printed.add("{text}\n")
+  }
 
   fn line(edit self, _text: LogLine) { @room -= 1 }
 }
@@ -436,4 +439,44 @@ test "wherever the disk fills up, the filter doesn't wait for another line" (
   expect outcome
     == if model.out.size > room { :output_lost(:full) } else { :end_of_input(steps.size) }
   expect Stdin.scheduled.size == lines_after_loss
+}
+
+// Standard input on a connection that gives these pieces, and then fails.
+shared type BrokenInput { pieces: List<List<u8>>, reason: FsError = :other }
+
+BrokenInput is system.Stdin {
+  fn read(edit self, _max_bytes: Int) -> Stdin.read { panic("a Reader has its own buffer") }
+
+  fn read_into(edit self, edit into: [u8]) -> Stdin.read_into {
+    if @pieces.is_empty() { return :failed(@reason) }
+    piece = @pieces.remove(0)
+    for n, byte in piece { into[n] = byte }
+    :ok(piece.size)
+  }
+
+  fn open_file(edit self) -> Stdin.open_file { :stream }
+
+  fn stat_file(self) -> Stdin.stat_file { :stream }
+}
+
+// A scenario's input can't fail, so this does what main does when there's no signal.
+fn run_until_read_fails(take input: BrokenInput, window: Time, room: Int) -> CommandResult {
+  with Stdin = take input, Stdout, Console = SmallDisk { room }, Log = FakeLog.new() {
+    outcome = run(Options { file: none, window: Duration.from_ms(window) })
+    CommandResult {
+      exit_code: report(outcome, is_signaled: false),
+      stdout: Console.printed,
+      stderr: Log.lines.map(line => "{line}\n").join(""),
+    }
+  }
+}
+
+test "a failed read sends what's held, and names the last whole line" {
+  input = sale(0, 4) + sale(1, 3) + `{"at":2,"op":"del`
+  expect run_until_read_fails(BrokenInput { pieces: [copy input.bytes] }, 5000, room: 9)
+    == CommandResult {
+      exit_code: 2,
+      stdout: adjustment(1, -2, 3),
+      stderr: "coalesce: \"standard input\": the system reported an error; stopped after line 2\n",
+    }
 }
