@@ -17,6 +17,8 @@ None.
 8. A well-formed takedown never stops the feed, even if its item is already gone. Rules 1 to 4 hold
    for streams with such takedowns too.
 9. A line whose `at` is over 99999999999999 is malformed, even a tick, and doesn't move the clock.
+10. If the filter stops early after handling a line, it says where to resume, unless its output was
+    lost or it was killed outright.
 
 ## Other rules
 - The window runs from an item's first held change, and later ones don't extend it. A change made at

@@ -480,3 +480,36 @@ test "a failed read sends what's held, and names the last whole line" {
       stderr: "coalesce: \"standard input\": the system reported an error; stopped after line 2\n",
     }
 }
+
+test "wherever a read fails, it names the last whole line if it has one and no output was lost" (
+  steps: List<Step>,
+  window: u8,
+  position: u16,
+  piece_size: Small,
+  reason: FsError,
+  room: u8,
+) {
+  changes = history_of(steps).changes.map(without_shop_stock)
+  input = changes.map(line_of).join("")
+  sent = input.bytes[..Int(position) % (input.size + 1)]
+  whole_lines = sent.count(byte => byte == '\n')
+  var model = Model(window)
+  for change in changes[..whole_lines] { expect model.accept(change) }
+  model.flush()
+
+  pieces = sent.chunks(1 + piece_size * 50).map(piece => copy piece)
+  outcome = run_until_read_fails(BrokenInput { pieces, reason }, window, room)
+  if model.out.size > room {
+    expect outcome.exit_code == 101
+    expect outcome.stderr == "coalesce: output was lost: the disk is full\n"
+    return
+  }
+
+  expect outcome.exit_code == 2 and outcome.stdout == rest_of(model)
+  problem = io.Error { path: "standard input", reason }
+  expect outcome.stderr == match reason {
+    :canceled => "coalesce: stopped after line {whole_lines}\n"
+    _ if whole_lines == 0 => "coalesce: {problem}\n"
+    _ => "coalesce: {problem}; stopped after line {whole_lines}\n"
+  }
+}
