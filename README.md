@@ -46,7 +46,9 @@ item then stays in the index.
 ## Stopping
 It exits with 0 at the end of the input, 1 at a malformed or contradictory line, and 2 for a wrong
 option or unreadable input. In each case, and on SIGINT, SIGTERM or SIGHUP, it first sends all that
-it holds. After a bad line or a signal it names the line, so that you can resume.
+it holds. So that you can resume, it names a bad line, and after a signal or a failed read it says
+"stopped after line 2", with the last whole line's number. Send again all that follows that line. If
+a read fails before the first whole line, it only gives the reason.
 
 If it can't write its output, it stops reading and exits with 101, or 141 for a closed pipe. What it
 held is then lost, so it names no line. The same goes if it's killed outright, as by a second Ctrl-C.
@@ -78,7 +80,8 @@ These are proved of the command, in [src/main.stet](src/main.stet):
 - However the reading ends, all that's held is printed. That leaves out a panic and being killed.
 - A run ends by checking that its output was written, and counts as a loss if any such check failed.
   No line is read after one has.
-- A run that stops at a bad line or a signal has the number of the last line that it handled.
+- A run that stops at a bad line, a signal or a failed read has the number of the last line that it
+  handled.
 
 The proofs start from the changes that were parsed, and end with those that are formatted. So these
 are only tested:
@@ -96,7 +99,7 @@ are only tested:
 The tests apply generated histories to a plain catalog. Those have sellouts, late stamps, and
 takedowns of items that are listed or gone. The tests also compare each line and each refusal with a
 slow model of the filter. Some histories go through the whole command, and end in a bad line, a
-signal, a closed pipe or a full disk.
+signal, a failed read, a closed pipe or a full disk.
 
 In one trial, it took 550,000 changes a second to 5,000 busy items, in 13 MB. With 450,000 items
 held at once, it took 75,000 a second, in 300 MB.

@@ -67,7 +67,7 @@ type Outcome =
   | end_of_input(after_line: Int)
   | canceled(after_line: Int)
   | bad_line(number: Int, reason: Text)
-  | unreadable(io.Error)
+  | unreadable(after_line: Int, problem: io.Error)
   | output_lost(system.FsError)
 
 fn pass_input(file: cli.FileOrDash?, edit filter: Filter) -> Outcome {
@@ -85,14 +85,15 @@ fn pass_input(file: cli.FileOrDash?, edit filter: Filter) -> Outcome {
       and Stdout.flush never returned :failed(_)
   }
 
-  // The line that's named is the last one that was handled, so it's safe to resume after it.
+  // Rule 10. The line that's named is the last that was handled, so it's safe to resume after it.
   claim match result {
     :end_of_input(number) => number == pass_line.calls.size
       and pass_line never failed
       and last io.Reader.read_line returned none
-    :canceled(number) => number == pass_line.calls.size and pass_line never failed
+    :canceled(number) | :unreadable(number, _) =>
+      number == pass_line.calls.size and pass_line never failed
     :bad_line(number, _) => number == pass_line.calls.size and pass_line failed _
-    :unreadable(_) | :output_lost(_) => pass_line never failed
+    :output_lost(_) => pass_line never failed
   }
 
   var number = 0
@@ -111,7 +112,7 @@ fn pass_input(file: cli.FileOrDash?, edit filter: Filter) -> Outcome {
       Malformed(problem) => :bad_line(number, problem.reason)
       Conflict(conflict) => :bad_line(number, conflict.message)
       io.Error { reason: :canceled, .. } => :canceled(number)
-      io.Error(problem) => :unreadable(problem)
+      io.Error(problem) => :unreadable(number, problem)
       OutputLost(lost) => :output_lost(lost.reason)
     }
   }
@@ -154,7 +155,8 @@ fn report(outcome: Outcome, is_signaled: Bool) -> u8 {
       io.report(2, "coalesce: stopped after line {number}")
     :bad_line(number, reason) =>
       io.report(1, "coalesce: line {number}: {system.unquoted_line(reason)}")
-    :unreadable(problem) => io.report(2, "coalesce: {problem}")
+    :unreadable(0, problem) => io.report(2, "coalesce: {problem}")
+    :unreadable(number, problem) => io.report(2, "coalesce: {problem}; stopped after line {number}")
     :output_lost(reason) =>
       io.report(if reason is :closed { 141 } else { 101 }, "coalesce: output was lost: {reason}")
   }
