@@ -12,13 +12,20 @@ None.
 5. A burst of changes to one item goes out as its net effect, and something created and deleted
    within the window vanishes altogether.
 6. Nothing that's held is lost when the input ends or turns out to be bad, or when the filter is
-   asked to stop.
+   asked to stop. If saving fails, it's the next run that sends it.
 7. If output is lost, the filter stops reading, and doesn't name a line to resume from.
 8. A well-formed takedown never stops the feed, even if its item is already gone. Rules 1 to 4 hold
-   for streams with such takedowns too.
+   for streams with such takedowns too. Only its `seq` can count against it: a repeat is skipped, and
+   a gap is a bad line.
 9. A line whose `at` is over 99999999999999 is malformed, even a tick, and doesn't move the clock.
 10. If the filter stops early after handling a line, it says where to resume, unless its output was
-    lost or it was killed outright.
+    lost, saving failed or it was killed outright. With `--state`, `--position` then says.
+11. Repeating numbered lines never changes the output.
+12. With `--state`, however often the filter is killed, even while recovering, it's enough to send
+    again all that follows the position, and to drop the output numbers that were already seen. The
+    index then ends with the feed's catalog, and never gets an item without its parent.
+13. No output number is ever skipped, or given to two different lines.
+14. With `--state`, all that the filter has accepted is saved whenever it waits for input.
 
 ## Other rules
 - The window runs from an item's first held change, and later ones don't extend it. A change made at
@@ -43,3 +50,11 @@ None.
 - A field's value is replaced whole, and null is passed on like any other value.
 - Blank lines are skipped. An unknown member, or a null outside `fields`, makes a line malformed.
 - The window is rounded down to whole milliseconds, and with `0s` nothing is held.
+- A numbered tick uses up its number, and a repeated one is skipped like any other repeat.
+- A contradictory line moves the clock, though it doesn't use up its number.
+- Held changes have no output numbers yet, so `--resend-after` can't name them.
+- `--resend-after N` takes the index's word that it has just the lines up to N. If that run is killed,
+  the next one sends the rest without being asked.
+- A refused `--resend-after` doesn't make a missing folder. With 0, it's fine on a new one.
+- `--position` refuses a damaged folder as a run does, and ignores FILE and `--window`.
+- A folder with no file named `journal` counts as new, and other files in it are left alone.
