@@ -1,6 +1,7 @@
 // The stream's format, which is one JSON object a line. The output is valid input.
 import json { Json }
 import ./change { Action, Adjustment, Change, Fields, Id, Item, Listing, Stock, Time, Update }
+import ./sequence { Seq }
 
 // A stamp in milliseconds is below this until the year 5138, and one in microseconds is above it.
 const max_at = 99_999_999_999_999
@@ -8,11 +9,14 @@ const max_at = 99_999_999_999_999
 // A tick only moves the clock.
 pub type Event = tick(Time) | change(Change)
 
+pub data Entry { seq: Seq?, event: Event }
+
 pub data Malformed { reason: Text }
 
 type Op = create | update | delete | takedown | tick
 
 data Line {
+  seq: Seq? = none,
   at: Time,
   op: Op,
   shop: Id? = none,
@@ -30,7 +34,7 @@ Line is Json {
 }
 
 // An unknown member is refused, since it couldn't be merged and would otherwise be lost.
-pub fn parse(text: [u8]) -> Event {
+pub fn parse(text: [u8]) -> Entry {
   line = json.decode_strict<Line>(text) catch e {
     fail if has_wild_stamp(text) { wild_stamp() } else { malformed_json(e) }
   }
@@ -42,11 +46,11 @@ pub fn parse(text: [u8]) -> Event {
     :delete => :delete
     :takedown => :takedown
     :tick => {
-      if line != Line { at: line.at, op: :tick } {
-        fail Malformed { reason: `a tick has only "at" and "op"` }
+      if line != Line { seq: line.seq, at: line.at, op: :tick } {
+        fail Malformed { reason: `a tick has only "at" and "op", and perhaps "seq"` }
       }
 
-      return :tick(line.at)
+      return Entry { seq: line.seq, event: :tick(line.at) }
     }
   }
 
@@ -56,7 +60,7 @@ pub fn parse(text: [u8]) -> Event {
 
   item = item_of(line)
   if item.size == 1 and has_stock(line) { fail Malformed { reason: "a shop has no stock" } }
-  :change(Change { at: line.at, item, action })
+  Entry { seq: line.seq, event: :change(Change { at: line.at, item, action }) }
 }
 
 // The reader sees one line at a time, so the line number that it gives would mislead.

@@ -1,5 +1,5 @@
 fn reformatted(text: Str) -> Text {
-  :change(change) = parse(text) else panic("expected a change")
+  :change(change) = parse(text).event else panic("expected a change")
   format(change)
 }
 
@@ -24,12 +24,21 @@ test "each kind of line is written as it was read" {
 expect reformatted("\{\"at\":1,\"op\":\"create\",\"shop\":\"s\",\"fields\":\{\"a\":[\t\r1]}}")
   == `{"at":1,"op":"create","shop":"s","fields":{"a":[1]}}`
 
-expect parse(`{"op":"tick","at":7}`) == :tick(7)
+expect parse(`{"op":"tick","at":7}`) == Entry { seq: none, event: :tick(7) }
+
+test "a line of any kind may have a whole number of up to fourteen digits as its seq" {
+  kind = each(Op.all)
+  members = "\"at\":1,\"op\":\"{kind.name}\"" + if kind is :tick { "" } else { `,"shop":"s"` }
+  for seq in [0, 7, 99_999_999_999_999] { expect parse("\{\"seq\":{seq},{members}}").seq == seq }
+  for seq in ["-1", "100000000000000", "1e999", "1.5", `"7"`, "null"] {
+    expect problem("\"seq\":{seq},{members}").starts_with(`"seq": `)
+  }
+}
 
 test "an adjustment gives the stock before and after" {
   adjustment = Adjustment { before: 5, after: 3 }
   action: Action = :update(Update { fields: Map(), adjustment })
-  expect parse(`{"at":1,"op":"update","shop":"s","product":"p","by":-2,"stock":3}`)
+  expect parse(`{"at":1,"op":"update","shop":"s","product":"p","by":-2,"stock":3}`).event
     == :change(Change { at: 1, item: ["s", "p"], action })
 }
 
@@ -86,11 +95,11 @@ test "a damaged line is read or refused, and what's read can be written" (
   var text = copy `{"at":4,"op":"update","shop":"s","product":"p","fields":{"a":[1]},"by":-2,"stock":0}`.bytes
   index = Int(position) % text.size
   if new_byte is some(byte) { text[index] = byte } else { text.truncate(index) }
-  event = parse(text) catch Malformed(_) { return }
-  :change(change) = event else return
+  entry = parse(text) catch Malformed(_) { return }
+  :change(change) = entry.event else return
   written = format(change)
   expect reformatted(written) == written
 
   // The writer drops the whitespace inside a field's value.
-  if not (new_byte is some(byte) and byte.is_space()) { expect parse(written) == event }
+  if not (new_byte is some(byte) and byte.is_space()) { expect parse(written) == entry }
 }

@@ -8,7 +8,8 @@ import system
 import ./change { Change }
 import ./coalescer { Conflict }
 import ./filter { Filter }
-import ./lines { Malformed }
+import ./lines { Entry, Malformed }
+import ./sequence { Gap, Sequence }
 
 type Window = Duration where it >= 0s, "can't be negative"
 
@@ -36,10 +37,18 @@ fn flush_output() {
   if Stdout.flush() is :failed(reason) { fail OutputLost { reason } }
 }
 
-fn pass_line(edit filter: Filter, line: [u8]) {
-  // A line is never skipped, unless it's blank.
-  claim if succeeds and not line.trim().is_empty() and lines.parse(line) returns event {
-    match event {
+// How far a line's number is above the last that was accepted. Without both, it's simply the next.
+spec fn lead(seq: Int?, last: Int?) -> Int {
+  if seq is some(number) and last is some(before) { number - before } else { 1 }
+}
+
+fn pass_line(edit filter: Filter, edit sequence: Sequence, line: [u8]) {
+  // A line is never skipped, unless it's blank or a repeat.
+  claim if succeeds
+      and not line.trim().is_empty()
+      and lines.parse(line) returns entry
+      and lead(entry.seq, (old sequence).last) > 0 {
+    sequence.last == (entry.seq else (old sequence).last) and match entry.event {
       :tick(now) => filter.clock() == max((old filter).clock(), now)
       :change(change) => identical(filter.accepted, (old filter).accepted + [change])
     }
@@ -49,18 +58,34 @@ fn pass_line(edit filter: Filter, line: [u8]) {
   claim filter.clock() <= max((old filter).clock(), 99_999_999_999_999)
   claim if fails Malformed(_) { identical(filter, old filter) }
 
-  // Rule 8. A well-formed takedown never stops the feed.
-  claim if lines.parse(line) returns event
-      and event is :change(change)
-      and change.action is :takedown {
+  // Rule 8. A well-formed takedown never stops the feed, unless it follows a gap.
+  claim if lines.parse(line) returns entry
+      and entry.event is :change(change)
+      and change.action is :takedown
+      and lead(entry.seq, (old sequence).last) <= 1 {
     succeeds
   }
 
+  // Rule 11. A repeat is skipped and a gap is refused, and neither changes anything.
+  claim if not line.trim().is_empty() and lines.parse(line) returns entry {
+    ahead = lead(entry.seq, (old sequence).last)
+    if ahead != 1 {
+      identical(filter, old filter) and sequence == old sequence and succeeds == (ahead < 1)
+    }
+  }
+
+  // No refused line uses up its number.
+  claim if fails { sequence == old sequence }
+
   if line.trim().is_empty() { return }
-  match lines.parse(line) {
+  Entry { seq, event } = lines.parse(line)
+  if not sequence.is_new(seq) { return }
+  match take event {
     :tick(now) => filter.tick(now)
     :change(change) => filter.accept(change)
   }
+
+  sequence.accept(seq)
 }
 
 type Outcome =
@@ -72,7 +97,7 @@ type Outcome =
 
 fn pass_input(file: cli.FileOrDash?, edit filter: Filter) -> Outcome {
   // Each line is handled once and in order, and none is read after a bad line or a loss of output.
-  claim before pass_line(_, line) {
+  claim before pass_line(_, _, line) {
     pass_line.calls.size + 1 == io.Reader.read_line.calls.size
       and last io.Reader.read_line returned next
       and next is some(text)
@@ -96,12 +121,12 @@ fn pass_input(file: cli.FileOrDash?, edit filter: Filter) -> Outcome {
     :output_lost(_) => pass_line never failed
   }
 
-  var number = 0
+  var number = 0, sequence = Sequence {}
   {
     var input = io.reader_or_stdin(file?.path())
     while input.read_line() is some(line) {
       number += 1
-      pass_line(edit filter, line)
+      pass_line(edit filter, edit sequence, line)
       print_all(filter.take_output())
 
       // Before taking more input, make sure that the output still goes somewhere.
@@ -110,6 +135,7 @@ fn pass_input(file: cli.FileOrDash?, edit filter: Filter) -> Outcome {
   } catch e {
     return match e {
       Malformed(problem) => :bad_line(number, problem.reason)
+      Gap(gap) => :bad_line(number, "expected seq {gap.expected}, but got {gap.found}")
       Conflict(conflict) => :bad_line(number, conflict.message)
       io.Error { reason: :canceled, .. } => :canceled(number)
       io.Error(problem) => :unreadable(number, problem)
@@ -129,12 +155,12 @@ fn run(options: Options) -> Outcome {
       and identical(taken, changes)
   }
 
-  claim before pass_line(_, _) { print_all.calls.size == pass_line.calls.size }
+  claim before pass_line(_, _, _) { print_all.calls.size == pass_line.calls.size }
 
   // Rule 6. However the input ends, the filter is finished, and what it held is printed.
   claim Filter.finish returned _
   claim after Filter.finish(_) returned _ { print_all called }
-  claim before pass_line(_, _) { Filter.finish never called }
+  claim before pass_line(_, _, _) { Filter.finish never called }
 
   // Rule 7. All that was printed is known to have been written, or else the outcome says so.
   claim after print_all(_) returned _ { Stdout.flush called }

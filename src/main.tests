@@ -174,6 +174,51 @@ test "fourteen nines is the latest stamp, even for a tick" with scenarios {
   expect_run("", input, CommandResult { exit_code: 1, stdout: output, stderr })
 }
 
+test "a repeat is skipped, even a takedown, and doesn't move the clock" with scenarios {
+  input = stream([
+    `{"seq":0,"at":0,"op":"create","shop":"ani","product":"tas","fields":{"name":"Tas"}}`,
+    `{"seq":1,"at":5000,"op":"tick"}`,
+    `{"seq":0,"at":0,"op":"create","shop":"ani","product":"tas","fields":{"name":"Tas"}}`,
+    `{"seq":2,"at":5100,"op":"delete","shop":"ani","product":"tas"}`,
+    `{"seq":3,"at":5200,"op":"takedown","shop":"ani","product":"kopi"}`,
+    `{"at":5250,"op":"update","shop":"budi","fields":{"open":true}}`,
+    `{"seq":4,"at":5300,"op":"create","shop":"ani","product":"kopi","stock":9}`,
+    `{"seq":3,"at":5200,"op":"takedown","shop":"ani","product":"kopi"}`,
+    `{"seq":4,"at":60000,"op":"create","shop":"ani","product":"kopi","stock":9}`,
+    `{"seq":5,"at":5400,"op":"update","shop":"ani","product":"kopi","by":-2,"stock":7}`,
+  ])
+
+  output = stream([
+    `{"at":5000,"op":"create","shop":"ani","product":"tas","fields":{"name":"Tas"}}`,
+    `{"at":5200,"op":"takedown","shop":"ani","product":"kopi"}`,
+    `{"at":5400,"op":"delete","shop":"ani","product":"tas"}`,
+    `{"at":5400,"op":"update","shop":"budi","fields":{"open":true}}`,
+    `{"at":5400,"op":"create","shop":"ani","product":"kopi","stock":7}`,
+  ])
+
+  expect_run("", input, CommandResult { stdout: output })
+}
+
+test "a gap stops the feed, even at a takedown, and doesn't move the clock" with scenarios {
+  input = stream([
+    `{"seq":41,"at":100,"op":"update","shop":"ani","product":"kopi","by":-3,"stock":97}`,
+    `{"seq":41,"at":100,"op":"update","shop":"ani","product":"kopi","by":-3,"stock":97}`,
+    `{"seq":43,"at":9000,"op":"takedown","shop":"ani","product":"kopi"}`,
+    `{"seq":42,"at":200,"op":"update","shop":"ani","product":"kopi","by":-1,"stock":96}`,
+  ])
+
+  output = stream([`{"at":100,"op":"update","shop":"ani","product":"kopi","by":-3,"stock":97}`])
+
+  stderr = "coalesce: line 3: expected seq 42, but got 43\n"
+  expect_run("", input, CommandResult { exit_code: 1, stdout: output, stderr })
+}
+
+test "a malformed line is refused even if its number makes it a repeat" with scenarios {
+  input = stream([`{"seq":5,"at":1,"op":"tick"}`, `{"seq":5,"at":1,"op":"delete"}`])
+  stderr = "coalesce: line 2: a change needs its \"shop\"\n"
+  expect_run("", input, CommandResult { exit_code: 1, stderr })
+}
+
 test "a wrong command line or a missing file exits with 2" with scenarios {
   with_tool(() => {
     expect run_command("x")
@@ -346,6 +391,28 @@ test "long histories come out as the model has them, up to a bad line" with scen
   busy = history_of(histories.busy_steps(edit rng, 150))
   wide = histories.wide_history(edit rng, 150)
   with_tool(() => for history in [busy, wide] { check_run(history.changes, window, ending) })
+}
+
+fn numbered(line: Str, seq: Int) -> Text { "\{\"seq\":{seq},{line[1..]}" }
+
+test "repeating any earlier lines at any point never changes the output" (
+  steps: List<Step>,
+  window: u8,
+  first_seq: u32,
+  seed: u8,
+) with scenarios {
+  changes = history_of(steps).changes.map(without_shop_stock)
+  var rng = random.new(seed), model = Model(window), input = ""
+  for n, change in changes {
+    expect model.accept(change)
+    input.add(numbered(line_of(change), first_seq + n))
+    for _ in 0..rng.below(3) {
+      earlier = rng.below(n + 1)
+      input.add(numbered(line_of(changes[earlier]), first_seq + earlier))
+    }
+  }
+
+  expect_run("-w {window}ms", input, CommandResult { stdout: rest_of(model) })
 }
 
 test "each signal sends all that's held of a long history" with scenarios {
