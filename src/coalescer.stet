@@ -117,6 +117,34 @@ pub spec fn Coalescer.accounts_for(self, run: Run, out: [Change]) -> Bool {
 
 pub fn Coalescer.new(window: Time) -> Coalescer { Coalescer { window } }
 
+// All that it takes to bring a coalescer back in a later run.
+pub data Snapshot { window: Time, clock: Time, arrivals: Int, held: Map<Item, Held> }
+
+pub fn Coalescer.snapshot(self) -> Snapshot {
+  var held = Map<Item, Held>()
+  for entry in @held.iter() { held[entry.key] = entry.value }
+  Snapshot { window: @window, clock: @clock, arrivals: @arrivals, held }
+}
+
+// Only the timers that have something to send are set again.
+pub fn Coalescer.restore(snapshot: Snapshot) -> Coalescer {
+  var restored = Coalescer {
+    window: snapshot.window,
+    clock: snapshot.clock,
+    arrivals: snapshot.arrivals,
+  }
+
+  for item, held in snapshot.held { restored.put_back(item, held) }
+  restored
+}
+
+fn Coalescer.put_back(edit self, item: Item, held: Held) {
+  if held.is_empty() { return }
+  if held.deletion is some(since) { @timers.push(Timer { since, item }, is_sooner) }
+  if held.write?.since is some(since) { @timers.push(Timer { since, item }, is_sooner) }
+  _ = @held.put(item, held)
+}
+
 // Fails with a Conflict, and then has only moved the clock.
 pub fn Coalescer.accept(edit self, take change: Change, edit out: List<Change>) {
   claim @is_on_time() and @clock == max(old @clock, (old change).at) and @window == old @window

@@ -1,6 +1,6 @@
 // A whole run of the filter. The claims here are about all that it has taken in and given out.
 import ./change { Change, Time }
-import ./coalescer { Coalescer, Run, is_sellout_or_takedown, sends_nothing_early }
+import ./coalescer { Coalescer, Run, Snapshot, is_sellout_or_takedown, sends_nothing_early }
 import ./meaning { Branch, Level, View }
 
 pub type Filter {
@@ -108,6 +108,8 @@ pub fn Filter.tick(edit self, now: Time) {
 
   @coalescer.advance(now, edit @ready)
 }
+
+pub fn Filter.snapshot(self) -> Snapshot { @coalescer.snapshot() }
 
 // What has been sent since the last call.
 pub fn Filter.take_output(edit self) -> List<Change> {

@@ -246,3 +246,20 @@ test "ticks change when output is written, but not what it says" (
 
   expect plain_out == ticked_out
 }
+
+test "a coalescer that's brought back from a snapshot at any point goes on as the model does" {
+  window = each(3, 8, 25, 1000)
+  var rng = random.new(3)
+  for _ in 0..60 {
+    var coalescer = Coalescer(window), out = List<Change>(), model = Model(window)
+    for change in history_of(histories.busy_steps(edit rng, 80)).changes {
+      coalescer.accept(change, edit out)
+      expect model.accept(change)
+      if rng.below(4) == 0 { coalescer = Coalescer.restore(coalescer.snapshot()) }
+    }
+
+    coalescer.flush(edit out)
+    model.flush()
+    expect out == model.out
+  }
+}
