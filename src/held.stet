@@ -1,4 +1,5 @@
 // The net effect of the changes that are waiting for one item.
+import bytes { Bytes }
 import ./change { Action, Listing, Stock, Time, Update }
 import ./meaning { State, applied }
 
@@ -15,6 +16,8 @@ pub data Write { since: Stamp, contents: Contents }
 // If there are both, the deletion came first. They keep separate stamps so that an item that's
 // listed again gets a whole window of its own, in which it may still vanish.
 pub type Held { pub readonly deletion: Stamp? = none, pub readonly write: Write? = none }
+
+pub Held is Bytes
 
 // What the item's field `name` and its stock would be if these changes went out.
 pub spec fn Held.effect(self, start: State, name: Text) -> State {

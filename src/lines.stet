@@ -111,9 +111,9 @@ fn adjustment_of(line: Line) -> Adjustment? {
   fail Malformed { reason: `no earlier stock could change by "by" and leave this "stock"` }
 }
 
-pub fn format(take change: Change) -> Text {
+pub fn format(take change: Change, seq: Seq? = none) -> Text {
   Change { at, item, action } = take change
-  line = Line { at, op: :delete, shop: item[0], product: item.get(1), variant: item.get(2) }
+  line = Line { seq, at, op: :delete, shop: item[0], product: item.get(1), variant: item.get(2) }
   json.encode(match take action {
     :create(listing) => Line {
       ..line,

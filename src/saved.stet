@@ -1,0 +1,73 @@
+// What a run saves, and how the next run works out from that where things stood.
+import bytes { Bytes }
+import ./change { Change, Time }
+import ./coalescer { Coalescer, Snapshot }
+import ./journal { Damaged }
+import ./lines
+import ./sequence { Seq }
+
+// Numbered lines of output, just as they're printed. The first has the number that follows `after`.
+pub data Output { after: Seq, lines: List<Text> = [] }
+
+pub fn Output.last(self) -> Seq { @after + @lines.size }
+
+pub fn Output.add(edit self, take changes: List<Change>) {
+  for change in take changes { @lines.push(lines.format(change, @last() + 1)) }
+}
+
+// Drops the lines up to this number.
+pub fn Output.drop_through(edit self, number: Int) {
+  count = (number - @after).clamp(0, @lines.size)
+  @lines.remove_range(0, count)
+  @after += count
+}
+
+// What's held is saved whole, or as the lines that were accepted since the record before.
+pub type Holding = whole(Snapshot) | accepted(List<List<u8>>)
+
+// A record is saved all at once, so the position always matches what's held and what was given out.
+pub data Record { position: Seq?, holding: Holding, output: Output }
+
+pub Record is Bytes { is_saved = true }
+
+// Where the records so far leave things. They have the output after `dropped`, up to `given_out`.
+pub type Replay {
+  pub readonly position: Seq? = none,
+  pub readonly dropped: Seq = 0,
+  pub readonly given_out: Seq = 0,
+  coalescer: Coalescer,
+}
+
+pub fn Replay.new() -> Replay { Replay { coalescer: Coalescer(0) } }
+
+pub fn Replay.apply(edit self, record: Record) {
+  if @given_out == 0 {
+    @dropped = record.output.after
+  } else if record.output.after != @given_out {
+    fail Damaged {}
+  }
+
+  (@position, @given_out) = (record.position, record.output.last())
+  match record.holding {
+    :whole(snapshot) => @coalescer = Coalescer.restore(snapshot)
+    :accepted(input) => for line in input {
+      @accept_again(line) catch _ { fail Damaged {} }
+    }
+  }
+}
+
+fn Replay.accept_again(edit self, line: [u8]) {
+  var already_sent = List<Change>()
+  match lines.parse(line).event {
+    :tick(now) => @coalescer.advance(now, edit already_sent)
+    :change(change) => @coalescer.accept(change, edit already_sent)
+  }
+}
+
+// A new run's first record. It gives out what was held, as a clean stop would have.
+pub fn Replay.restart(take self, window: Time) -> Record {
+  var held = List<Change>(), output = Output { after: @given_out }
+  @coalescer.flush(edit held)
+  output.add(held)
+  Record { position: @position, holding: :whole(Coalescer(window).snapshot()), output }
+}
