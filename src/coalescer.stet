@@ -117,6 +117,8 @@ pub spec fn Coalescer.accounts_for(self, run: Run, out: [Change]) -> Bool {
 
 pub fn Coalescer.new(window: Time) -> Coalescer { Coalescer { window } }
 
+pub fn Coalescer.holds_nothing(self) -> Bool { @held.is_empty() }
+
 // All that it takes to bring a coalescer back in a later run.
 pub data Snapshot { window: Time, clock: Time, arrivals: Int, held: Map<Item, Held> }
 

@@ -109,6 +109,8 @@ pub fn Filter.tick(edit self, now: Time) {
   @coalescer.advance(now, edit @ready)
 }
 
+pub fn Filter.holds_nothing(self) -> Bool { @coalescer.holds_nothing() }
+
 pub fn Filter.snapshot(self) -> Snapshot { @coalescer.snapshot() }
 
 // What has been sent since the last call.

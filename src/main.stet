@@ -1,4 +1,4 @@
-// coalesce [--window TIME] [FILE]
+// coalesce [--window TIME] [--state DIR] [FILE]
 must only panic explicitly
 
 import cli
@@ -10,6 +10,7 @@ import ./coalescer { Conflict }
 import ./filter { Filter }
 import ./lines { Entry, Malformed }
 import ./sequence { Gap, Sequence }
+import ./store { Store, StoreError }
 
 type Window = Duration where it >= 0s, "can't be negative"
 
@@ -17,9 +18,12 @@ type Window = Duration where it >= 0s, "can't be negative"
 data Options {
   file: cli.FileOrDash?,  // the changes, if they aren't on standard input
   window: Window = 5s,    // the longest that a change may wait, by the stream's clock
+  state: cli.File?,       // a folder for what the next run needs, even after a kill
 }
 
-Options is cli.Cli { file as "FILE", window as "-w --window TIME" }
+Options is cli.Cli {
+  file as "FILE", window as "-w --window TIME", state as "--state DIR"
+}
 
 fn print_all(take changes: List<Change>) {
   claim Console.print.calls.size == (old changes).size
@@ -37,12 +41,54 @@ fn flush_output() {
   if Stdout.flush() is :failed(reason) { fail OutputLost { reason } }
 }
 
+// A pipe takes a write of up to this many bytes whole or not at all.
+const atomic_write_size = 4096
+
+// Writes a few whole lines at a time, so that a kill leaves no half line in a pipe, and nothing is
+// printed after a loss.
+fn write_lines(texts: [Text]) {
+  var unflushed = 0
+  for text in texts {
+    if unflushed + text.size + 1 > atomic_write_size {
+      flush_output()
+      unflushed = 0
+    }
+
+    Console.print(text)
+    unflushed += text.size + 1
+  }
+
+  flush_output()
+}
+
+// With a store, the changes wait there for `deliver`.
+fn send(edit store: Store?, take changes: List<Change>) {
+  if edit store is some(open) { open.add_output(changes) } else { print_all(changes) }
+}
+
+// Gets all that was sent to the reader. With a store it's saved first, since a number that has been
+// printed must never be given out again.
+fn deliver(edit store: Store?, filter: Filter) {
+  edit open = store else return flush_output()
+  write_lines(open.save(filter))
+  open.mark_written()
+}
+
+// Opens the store, and sends what the last run left unsent.
+fn recover(folder: Path, options: Options) -> Store {
+  var store = Store.open(folder, options.window.ms())
+  store.each_unwritten(write_lines)
+  store.mark_written()
+  store
+}
+
 // How far a line's number is above the last that was accepted. Without both, it's simply the next.
 spec fn lead(seq: Int?, last: Int?) -> Int {
   if seq is some(number) and last is some(before) { number - before } else { 1 }
 }
 
-fn pass_line(edit filter: Filter, edit sequence: Sequence, line: [u8]) {
+// Returns whether the line was accepted, and not skipped.
+fn pass_line(edit filter: Filter, edit sequence: Sequence, line: [u8]) -> Bool {
   // A line is never skipped, unless it's blank or a repeat.
   claim if succeeds
       and not line.trim().is_empty()
@@ -77,15 +123,20 @@ fn pass_line(edit filter: Filter, edit sequence: Sequence, line: [u8]) {
   // No refused line uses up its number.
   claim if fails { sequence == old sequence }
 
-  if line.trim().is_empty() { return }
+  if line.trim().is_empty() { return false }
   Entry { seq, event } = lines.parse(line)
-  if not sequence.is_new(seq) { return }
+  if sequence.is_required and seq is none and event is :change(_) {
+    fail Malformed { reason: `with --state, a change needs its "seq"` }
+  }
+
+  if not sequence.is_new(seq) { return false }
   match take event {
     :tick(now) => filter.tick(now)
     :change(change) => filter.accept(change)
   }
 
   sequence.accept(seq)
+  true
 }
 
 type Outcome =
@@ -94,8 +145,9 @@ type Outcome =
   | bad_line(number: Int, reason: Text)
   | unreadable(after_line: Int, problem: io.Error)
   | output_lost(system.FsError)
+  | store_failed(StoreError)
 
-fn pass_input(file: cli.FileOrDash?, edit filter: Filter) -> Outcome {
+fn pass_input(file: cli.FileOrDash?, edit filter: Filter, edit store: Store?) -> Outcome {
   // Each line is handled once and in order, and none is read after a bad line or a loss of output.
   claim before pass_line(_, _, line) {
     pass_line.calls.size + 1 == io.Reader.read_line.calls.size
@@ -118,19 +170,20 @@ fn pass_input(file: cli.FileOrDash?, edit filter: Filter) -> Outcome {
     :canceled(number) | :unreadable(number, _) =>
       number == pass_line.calls.size and pass_line never failed
     :bad_line(number, _) => number == pass_line.calls.size and pass_line failed _
-    :output_lost(_) => pass_line never failed
+    :output_lost(_) | :store_failed(_) => pass_line never failed
   }
 
-  var number = 0, sequence = Sequence {}
+  var number = 0, sequence = Sequence { last: store?.position, is_required: store is not none }
   {
     var input = io.reader_or_stdin(file?.path())
     while input.read_line() is some(line) {
       number += 1
-      pass_line(edit filter, edit sequence, line)
-      print_all(filter.take_output())
+      is_accepted = pass_line(edit filter, edit sequence, line)
+      if is_accepted and edit store is some(open) { open.add_input(line, sequence.last) }
+      send(edit store, filter.take_output())
 
-      // Before taking more input, make sure that the output still goes somewhere.
-      if not input.buffered().has('\n') { flush_output() }
+      // Before taking more input, save, and make sure that the output still goes somewhere.
+      if not input.buffered().has('\n') { deliver(edit store, filter) }
     }
   } catch e {
     return match e {
@@ -140,6 +193,7 @@ fn pass_input(file: cli.FileOrDash?, edit filter: Filter) -> Outcome {
       io.Error { reason: :canceled, .. } => :canceled(number)
       io.Error(problem) => :unreadable(number, problem)
       OutputLost(lost) => :output_lost(lost.reason)
+      StoreError(problem) => :store_failed(problem)
     }
   }
 
@@ -148,7 +202,7 @@ fn pass_input(file: cli.FileOrDash?, edit filter: Filter) -> Outcome {
 
 fn run(options: Options) -> Outcome {
   // All that the filter gives out is printed, once and in order, before another line is handled.
-  claim never uses Stdout except [print_all, flush_output]
+  claim never uses Stdout except [print_all, write_lines, flush_output]
   claim before print_all(changes) {
     print_all.calls.size + 1 == Filter.take_output.calls.size
       and last Filter.take_output returned taken
@@ -166,11 +220,30 @@ fn run(options: Options) -> Outcome {
   claim after print_all(_) returned _ { Stdout.flush called }
   claim (result is :output_lost(_)) == Stdout.flush returned :failed(_)
 
-  var filter = Filter(options.window.ms())
-  outcome = pass_input(options.file, edit filter)
-  print_all(filter.finish())
-  flush_output() catch lost { return :output_lost(lost.reason) }
-  outcome
+  {
+    var filter = Filter(options.window.ms()), store: Store? = none
+    if options.state is some(folder) { store = recover(folder.path(), options) }
+    outcome = pass_input(options.file, edit filter, edit store)
+
+    // Going on would skip a number or print one that isn't saved. The next run sends the rest.
+    if store is not none and outcome is :output_lost(_) | :store_failed(_) { return outcome }
+    send(edit store, filter.finish())
+    deliver(edit store, filter)
+    outcome
+  } catch e {
+    match e {
+      OutputLost(lost) => :output_lost(lost.reason)
+      StoreError(problem) => :store_failed(problem)
+    }
+  }
+}
+
+fn explain(problem: StoreError) -> LogLine {
+  match problem {
+    :in_use => "the state folder is in use by another filter"
+    :damaged => "the state folder is damaged"
+    :unusable(cause) => "the state folder is unusable: {cause}"
+  }
 }
 
 // Says how the run ended, and returns the exit code.
@@ -185,10 +258,11 @@ fn report(outcome: Outcome, is_signaled: Bool) -> u8 {
     :unreadable(number, problem) => io.report(2, "coalesce: {problem}; stopped after line {number}")
     :output_lost(reason) =>
       io.report(if reason is :closed { 141 } else { 101 }, "coalesce: output was lost: {reason}")
+    :store_failed(problem) => io.report(2, "coalesce: {explain(problem)}")
   }
 }
 
-fn main() -> u8 {
+pub fn main() -> u8 {
   // Ending by a signal without a word would look like being killed, with changes lost.
   claim before Signals.exit_with_signal(_) { io.report called }
 
@@ -199,8 +273,8 @@ fn main() -> u8 {
   if received is some(:pipe) { return 141 }  // `| head` needs no message.
   exit_code = report(outcome, is_signaled: received is not none)
 
-  // If output was lost, ending by the signal would look like a clean stop.
-  if received is some(signal) and outcome is not :output_lost(_) {
+  // If output was lost or saving failed, ending by the signal would look like a clean stop.
+  if received is some(signal) and outcome is not :output_lost(_) | :store_failed(_) {
     Signals.exit_with_signal(signal)
   }
 

@@ -1,5 +1,4 @@
 // These tests run the real main on a simulated machine.
-import json
 import random
 import system { FakeLog, FakeStdin, FsError }
 import unix
@@ -7,6 +6,7 @@ import server/scenarios { CommandResult, becomes_true, run_command, start_comman
 import ./change { Action, Fields, Listing, Time, Update }
 import ./histories { Small, Step, history_of }
 import ./model { Model }
+import ./texts { line_of, numbered, stream, without_shop_stock }
 
 fn with_tool(scene: fn()) {
   scenarios.run(main, autostart: false, files: [("in", sale(0, 4) + sale(4999, 3))], scene)
@@ -59,8 +59,6 @@ test "a bad line ends the run, after all that came before it has gone out" with 
       }
   })
 }
-
-fn stream(texts: [Str]) -> Text { texts.join("\n") + "\n" }
 
 fn expect_run(arguments: Str, input: Str, expected: CommandResult) {
   with_tool(() => { expect run_command(arguments, input: input) == expected })
@@ -280,49 +278,6 @@ test "Ctrl-C that also ends the reader doesn't name a line to resume from" with 
   })
 }
 
-// The format in README.md, written without src/lines.stet.
-fn line_of(change: Change) -> Text {
-  (op, members) = match change.action {
-    :create(listing) => {
-      has_stock = change.item.size == 3 or listing.stock != 0
-      stock = if has_stock { ",\"stock\":{listing.stock}" } else { "" }
-      ("create", fields_member(listing.fields) + stock)
-    }
-    :update(update) => {
-      stock = update.adjustment.map(moved => {
-        ",\"by\":{moved.after - moved.before},\"stock\":{moved.after}"
-      })
-
-      ("update", fields_member(update.fields) + (stock else ""))
-    }
-    :delete => ("delete", "")
-    :takedown => ("takedown", "")
-  }
-
-  var line = "\{\"at\":{change.at},\"op\":\"{op}\""
-  for level, id in change.item {
-    line.add(",\"{["shop", "product", "variant"][level]}\":{json.encode(id)}")
-  }
-
-  line + members + "}\n"
-}
-
-fn fields_member(fields: Fields) -> Text {
-  if fields.is_empty() { "" } else { `,"fields":` + json.encode(fields) }
-}
-
-// The generator gives stock to shops too, which no line can.
-fn without_shop_stock(change: Change) -> Change {
-  if change.item.size > 1 { return change }
-  action: Action = match change.action {
-    :create(listing) => :create(Listing { ..listing, stock: 0 })
-    :update(update) => :update(Update { ..update, adjustment: none })
-    :delete | :takedown => change.action
-  }
-
-  Change { ..change, action }
-}
-
 // Writes the changes with some ticks and blank lines among them, and gives them to the model too.
 fn input_of(changes: [Change], edit model: Model) -> Text {
   var input = ""
@@ -392,8 +347,6 @@ test "long histories come out as the model has them, up to a bad line" with scen
   wide = histories.wide_history(edit rng, 150)
   with_tool(() => for history in [busy, wide] { check_run(history.changes, window, ending) })
 }
-
-fn numbered(line: Str, seq: Int) -> Text { "\{\"seq\":{seq},{line[1..]}" }
 
 test "repeating any earlier lines at any point never changes the output" (
   steps: List<Step>,
@@ -465,6 +418,10 @@ test "however a run ends, it only names a line or succeeds if its reader got eve
   })
 }
 
+fn options_with(window: Time) -> Options {
+  Options { file: none, window: Duration.from_ms(window), state: none }
+}
+
 // Standard output on a disk with room for only so many lines. Like the real one, it only reports a
 // loss when it's flushed.
 shared type SmallDisk { room: Int, printed: Text = "" }
@@ -502,7 +459,7 @@ test "wherever the disk fills up, the filter doesn't wait for another line" (
   }
 
   model.flush()
-  outcome = run(Options { file: none, window: Duration.from_ms(window) })
+  outcome = run(options_with(window))
   expect outcome
     == if model.out.size > room { :output_lost(:full) } else { :end_of_input(steps.size) }
   expect Stdin.scheduled.size == lines_after_loss
@@ -529,7 +486,7 @@ BrokenInput is system.Stdin {
 // A scenario's input can't fail, so this does what main does when there's no signal.
 fn run_until_read_fails(take input: BrokenInput, window: Time, room: Int) -> CommandResult {
   with Stdin = take input, Stdout, Console = SmallDisk { room }, Log = FakeLog.new() {
-    outcome = run(Options { file: none, window: Duration.from_ms(window) })
+    outcome = run(options_with(window))
     CommandResult {
       exit_code: report(outcome, is_signaled: false),
       stdout: Console.printed,

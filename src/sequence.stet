@@ -7,8 +7,10 @@ pub type Seq = Int where 0 <= it <= max_seq
 // Lines are missing before this one.
 pub data Gap { expected: Int, found: Seq }
 
-// `last` is the number of the latest numbered line that was accepted.
-pub data Sequence { last: Seq? = none }
+pub data Sequence {
+  last: Seq?,         // The number of the latest numbered line that was accepted.
+  is_required: Bool,  // Whether every change needs a number.
+}
 
 // Whether a line with this number has to be handled, and isn't a repeat. Fails with a Gap.
 pub fn Sequence.is_new(self, seq: Seq?) -> Bool {

@@ -1,0 +1,112 @@
+// The folder that --state names. It has one file, a journal of the records in src/saved.stet.
+import bytes
+import io
+import tasks
+import ./change { Change, Time }
+import ./filter { Filter }
+import ./journal { Damaged, Journal, Mark }
+import ./saved { Holding, Output, Record, Replay }
+import ./sequence { Seq }
+
+pub type StoreError = in_use | damaged | unusable(io.Error)
+
+// The journal's mark is the number of the last line that's known to have been written.
+pub type Store {
+  lock: io.Lock,
+  journal: Journal,
+  pub readonly position: Seq?,
+  accepted: List<List<u8>> = [],  // The input since the last save.
+  output: Output,                 // The output since the last save, which can't be printed yet.
+}
+
+// Saving goes on after a signal, and its failures mustn't be taken for those of the input.
+fn on_disk<R: Any, E>(work: fn() -> R fails E | io.Error | Damaged) -> R {
+  (tasks.uncanceled(forever, work) catch io.Error(problem) {
+    fail StoreError.unusable(problem)
+  }) catch Damaged(_) {
+    fail StoreError.damaged
+  }
+}
+
+// A journal that's missing has no records.
+fn each_record<E>(path: Path, handle: fn(take Record) fails E) -> Mark {
+  file = io.open(path) catch io.Error { reason: :missing, .. } { return 0 }
+  journal.read(file, encoded => handle(bytes.try_decode<Record>(encoded) else fail Damaged {}))
+}
+
+fn load(folder: Path) -> (Replay, Mark) {
+  var replay = Replay()
+  written = each_record(journal_in(folder), record => replay.apply(record))
+  (replay, written)
+}
+
+fn journal_in(folder: Path) -> Path { "{folder}/journal" }
+
+// Replaces the journal with its output and then `latest`, which has to have all that's held.
+fn rewrite(path: Path, written: Mark, latest: Record) -> Journal {
+  Journal.create(path, written, add => {
+    _ = each_record(path, record => {
+      if not record.output.lines.is_empty() {
+        add(bytes.encode(Record { ..record, holding: :accepted([]) }))
+      }
+    })
+
+    add(bytes.encode(latest))
+  })
+}
+
+// Locks the folder, and gives numbers to all that the last run still held.
+pub fn Store.open(folder: Path, window: Time) -> Store {
+  on_disk(() => {
+    io.make_folders(folder)
+    lock = io.lock("{folder}/", 0s) catch io.Error { reason: :busy, .. } { fail StoreError.in_use }
+    (replay, written) = load(folder)
+    first = replay.restart(window)
+    Store {
+      lock,
+      journal: rewrite(journal_in(folder), written, first),
+      position: first.position,
+      output: Output { after: first.output.last() },
+    }
+  })
+}
+
+// Passes on the saved lines that may not have been written, in order.
+pub fn Store.each_unwritten<E>(self, handle: fn([Text]) fails E) {
+  if @journal.mark == @output.after { return }
+  _ = on_disk(() => each_record(@journal.path, record => {
+    var output = take record.output
+    output.drop_through(@journal.mark)
+    handle(output.lines)
+  }))
+}
+
+pub fn Store.add_input(edit self, take line: List<u8>, position: Seq?) {
+  @accepted.push(line)
+  @position = position
+}
+
+pub fn Store.add_output(edit self, take changes: List<Change>) { @output.add(changes) }
+
+// Saves all that was added, and returns the lines that can now be printed.
+pub fn Store.save(edit self, filter: Filter) -> List<Text> {
+  if @accepted.is_empty() and @output.lines.is_empty() { return [] }
+  accepted = replace(edit @accepted, [])
+  output = replace(edit @output, Output { after: @output.last() })
+
+  // After a stop, the input alone wouldn't show that all that was held has been given out.
+  holding: Holding = if filter.holds_nothing() {
+    :whole(filter.snapshot())
+  } else {
+    :accepted(accepted)
+  }
+
+  record = Record { position: @position, holding, output }
+  on_disk(() => @journal.append(bytes.encode(record)))
+  record.output.lines
+}
+
+// Notes that all the saved lines have been written, so that the next run doesn't send them.
+pub fn Store.mark_written(edit self) {
+  if @journal.mark != @output.after { on_disk(() => @journal.set_mark(@output.after)) }
+}

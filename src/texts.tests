@@ -1,0 +1,50 @@
+// Writes streams as text, for the tests of the whole command.
+import json
+import ./change { Action, Change, Fields, Listing, Update }
+
+// The format in README.md, written without src/lines.stet.
+pub fn line_of(change: Change) -> Text {
+  (op, members) = match change.action {
+    :create(listing) => {
+      has_stock = change.item.size == 3 or listing.stock != 0
+      stock = if has_stock { ",\"stock\":{listing.stock}" } else { "" }
+      ("create", fields_member(listing.fields) + stock)
+    }
+    :update(update) => {
+      stock = update.adjustment.map(moved => {
+        ",\"by\":{moved.after - moved.before},\"stock\":{moved.after}"
+      })
+
+      ("update", fields_member(update.fields) + (stock else ""))
+    }
+    :delete => ("delete", "")
+    :takedown => ("takedown", "")
+  }
+
+  var line = "\{\"at\":{change.at},\"op\":\"{op}\""
+  for level, id in change.item {
+    line.add(",\"{["shop", "product", "variant"][level]}\":{json.encode(id)}")
+  }
+
+  line + members + "}\n"
+}
+
+fn fields_member(fields: Fields) -> Text {
+  if fields.is_empty() { "" } else { `,"fields":` + json.encode(fields) }
+}
+
+// The generator gives stock to shops too, which no line can.
+pub fn without_shop_stock(change: Change) -> Change {
+  if change.item.size > 1 { return change }
+  action: Action = match change.action {
+    :create(listing) => :create(Listing { ..listing, stock: 0 })
+    :update(update) => :update(Update { ..update, adjustment: none })
+    :delete | :takedown => change.action
+  }
+
+  Change { ..change, action }
+}
+
+pub fn stream(texts: [Str]) -> Text { texts.join("\n") + "\n" }
+
+pub fn numbered(line: Str, seq: Int) -> Text { "\{\"seq\":{seq},{line[1..]}" }
