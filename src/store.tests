@@ -1,5 +1,8 @@
 // These tests run the real main with --state, on a simulated machine.
-import server/scenarios { CommandResult, run_command, start_command }
+import server/scenarios {
+  CommandResult, main_host, read_file_bytes, remove_file, run_command, set_disk_fault,
+  start_command, write_file,
+}
 import ./main
 import ./texts { stream }
 
@@ -70,5 +73,97 @@ test "after a kill, the next run sends what was held without waiting for input" 
 
     second = start_command("--state kept")
     expect second.wait_for_exit(1s) is none and second.stdout() == line(2, 30, "delete", "a")
+  })
+}
+
+fn disk_contents() -> (Map<Text, List<u8>>, Map<Text, Bool>) {
+  main_host().edit_disk(disk => (disk.files, disk.folders))
+}
+
+// The command has to say why, exit with 2, and send and change nothing.
+fn expect_refusal(arguments: Str, reason: Str) {
+  before = disk_contents()
+  expect run_command(arguments, line(1, 1, "takedown", "z"))
+    == CommandResult { exit_code: 2, stderr: "coalesce: {reason}\n" }
+  expect disk_contents() == before
+}
+
+test "a folder that's in use, damaged or really a file is refused" with scenarios {
+  with_tool(() => {
+    first = start_command("--state kept")
+    first.type_text(line(0, 10, "delete", "a"))
+    expect first.wait_for_exit(1s) is none
+    expect_refusal("--state kept", "the state folder is in use by another filter")
+    first.signal(:kill)
+    expect first.wait_for_exit(1s) == 137
+
+    whole = read_file_bytes("kept/journal") else panic("the first run saved it")
+    for damaged in [[], copy whole[..whole.size - 1], whole.replace(`"shop":"a"`, `"shop":"b"`)] {
+      write_file("kept/journal", damaged)
+      expect_refusal("--state kept", "the state folder is damaged")
+    }
+
+    write_file("plain", "")
+    expect_refusal("--state plain", `the state folder is unusable: "plain": it isn't a folder`)
+  })
+}
+
+test "a signal sends what's held, and the next run doesn't repeat it" with scenarios {
+  with_tool(() => {
+    first = start_command("--state kept")
+    first.type_text(line(7, 10, "delete", "a") + line(7, 10, "delete", "a"))
+    expect first.wait_for_exit(1s) is none
+    first.signal(:term)
+    expect first.wait_for_exit(1s) == 143 and first.stdout() == line(1, 10, "delete", "a")
+    expect first.stderr() == "coalesce: stopped after line 2\n"
+    expect run_command("--state kept") == CommandResult {}
+  })
+}
+
+test "after output is lost, the next run sends it, and then what was held" with scenarios {
+  with_tool(() => {
+    first = start_command("--state kept")
+    first.type_text(line(7, 10, "delete", "a") + line(8, 20, "takedown", "b"))
+    expect first.wait_for_exit(1s) is none
+    first.close_output()
+    first.type_text(line(9, 30, "takedown", "c"))
+    expect first.wait_for_exit(1s) == 141 and first.stderr() == ""
+    expect run_command("--state kept")
+      == CommandResult { stdout: line(2, 30, "takedown", "c") + line(3, 30, "delete", "a") }
+  })
+}
+
+type Trigger = takedown | end_of_input | bad_line | signal
+
+test "a failed save prints nothing and names no line, and the next run recovers" with scenarios {
+  with_tool(() => {
+    first = start_command("--state kept")
+    first.type_text(line(7, 10, "delete", "a"))
+    expect first.wait_for_exit(1s) is none
+    set_disk_fault(:full)
+    match each(Trigger.all) {
+      :takedown => first.type_text(line(8, 20, "takedown", "b"))
+      :end_of_input => first.close_input()
+      :bad_line => first.type_text("bad\n")
+      :signal => first.signal(:term)
+    }
+
+    expect first.wait_for_exit(1s) == 2 and first.stdout() == ""
+    expect first.stderr()
+      == "coalesce: the state folder is unusable: \"kept/journal\": the disk is full\n"
+
+    set_disk_fault(:ok)
+    expect run_command("--state kept", line(8, 20, "takedown", "b"))
+      == CommandResult { stdout: line(1, 10, "delete", "a") + line(2, 20, "takedown", "b") }
+  })
+}
+
+test "removing the state from under a filter stops it" with scenarios {
+  with_tool(() => {
+    process = start_command("--state kept")
+    expect process.wait_for_exit(1s) is none
+    remove_file("kept/journal")
+    process.type_text(line(7, 10, "takedown", "a"))
+    expect process.wait_for_exit(1s) == 2 and process.stdout() == ""
   })
 }
