@@ -64,18 +64,14 @@ fn End.frame(edit self, record: [u8]) -> List<u8> {
 pub fn read<E>(file: io.File, handle: fn([u8]) fails E) -> Mark {
   header = read_header(file)
   file_size = file.size()
-  var input = file.reader(at: header_size), end = End {}
-  while input.fill(prefix_size) >= prefix_size {
-    (some(stated_size), some(checksum)) =
-      (input.buffered().le64(0), input.buffered().le32(8)) else panic("the prefix was just read")
-    size = Int.of(stated_size) else break
-    if size > file_size - end.size or input.fill(prefix_size + size) < prefix_size + size { break }
-
-    record = input.buffered()[prefix_size..prefix_size + size]
+  var end = End {}
+  while file.read_exact(end.size, prefix_size) is some(prefix) {
+    size = prefix.le64(0) else panic("the whole prefix was read")
+    if size > u64(file_size) { break }
+    record = file.read_exact(end.size + prefix_size, Int(size)) else break
     next = end.after(record)
-    if next.checksum != checksum { break }
+    if prefix.le32(8) != next.checksum { break }
     handle(record)
-    input.skip(prefix_size + size)
     end = next
   }
 

@@ -1,4 +1,4 @@
-// coalesce [--window TIME] [--state DIR] [FILE]
+// coalesce [--window TIME] [--state DIR [--position]] [FILE]
 must only panic explicitly
 
 import cli
@@ -10,7 +10,7 @@ import ./coalescer { Conflict }
 import ./filter { Filter }
 import ./lines { Entry, Malformed }
 import ./sequence { Gap, Sequence }
-import ./store { Store, StoreError }
+import ./store { Store, StoreError, saved_position }
 
 type Window = Duration where it >= 0s, "can't be negative"
 
@@ -19,7 +19,8 @@ data Options {
   file: cli.FileOrDash?,  // the changes, if they aren't on standard input
   window: Window = 5s,    // the longest that a change may wait, by the stream's clock
   state: cli.File?,       // a folder for what the next run needs, even after a kill
-}
+  position: Bool,         // print the last input seq that was saved, and stop
+} where state is not none or not position, "--position needs --state"
 
 Options is cli.Cli {
   file as "FILE", window as "-w --window TIME", state as "--state DIR"
@@ -262,11 +263,21 @@ fn report(outcome: Outcome, is_signaled: Bool) -> u8 {
   }
 }
 
+fn print_position(folder: Path) -> u8 {
+  claim never uses Stdin
+  claim never uses files except [files.read]
+
+  position = saved_position(folder) catch e { return report(:store_failed(e), is_signaled: false) }
+  Console.print(if position is some(seq) { "{seq}" } else { "none" })
+  0
+}
+
 pub fn main() -> u8 {
   // Ending by a signal without a word would look like being killed, with changes lost.
   claim before Signals.exit_with_signal(_) { io.report called }
 
   options = cli.read<Options>("coalesce") catch e { return cli.report(e) }
+  if options.position and options.state is some(folder) { return print_position(folder.path()) }
 
   // A signal cancels the read, so `run` still sends what's held. The hour is for a slow reader.
   (outcome, received) = sockets.until_signal([:int, :term, :hup], 1h, () => run(options))

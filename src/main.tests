@@ -419,7 +419,7 @@ test "however a run ends, it only names a line or succeeds if its reader got eve
 }
 
 fn options_with(window: Time) -> Options {
-  Options { file: none, window: Duration.from_ms(window), state: none }
+  Options { file: none, window: Duration.from_ms(window), state: none, position: false }
 }
 
 // Standard output on a disk with room for only so many lines. Like the real one, it only reports a

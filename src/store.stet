@@ -55,6 +55,13 @@ fn rewrite(path: Path, written: Mark, latest: Record) -> Journal {
   })
 }
 
+// The last input number that was saved. This takes no lock, so it works while a filter is running.
+pub fn saved_position(folder: Path) -> Seq? {
+  var position: Seq? = none
+  _ = on_disk(() => each_record(journal_in(folder), record => { position = record.position }))
+  position
+}
+
 // Locks the folder, and gives numbers to all that the last run still held.
 pub fn Store.open(folder: Path, window: Time) -> Store {
   on_disk(() => {

@@ -29,6 +29,11 @@ test "the numbers carry over from run to run, and the clock doesn't" with scenar
     expect run_command("--state kept", input)
       == CommandResult { exit_code: 1, stdout: output, stderr }
 
+    expect run_command(
+      "--state kept --position",
+      `{"seq":45,"at":1700,"op":"takedown","shop":"ani"}`,
+    ) == CommandResult { stdout: "44\n" }
+
     input = stream([
       `{"seq":43,"at":1200,"op":"update","shop":"ani","product":"kopi","by":-3,"stock":97}`,
       `{"seq":44,"at":1600,"op":"update","shop":"ani","product":"batik","variant":"xl","by":-1,"stock":0}`,
@@ -101,6 +106,7 @@ test "a folder that's in use, damaged or really a file is refused" with scenario
     for damaged in [[], copy whole[..whole.size - 1], whole.replace(`"shop":"a"`, `"shop":"b"`)] {
       write_file("kept/journal", damaged)
       expect_refusal("--state kept", "the state folder is damaged")
+      expect_refusal("--state kept --position", "the state folder is damaged")
     }
 
     write_file("plain", "")
@@ -165,5 +171,30 @@ test "removing the state from under a filter stops it" with scenarios {
     remove_file("kept/journal")
     process.type_text(line(7, 10, "takedown", "a"))
     expect process.wait_for_exit(1s) == 2 and process.stdout() == ""
+  })
+}
+
+fn position() -> Text {
+  before = disk_contents()
+  outcome = run_command("--state kept --position")
+  expect outcome.exit_code == 0 and outcome.stderr == "" and disk_contents() == before
+  outcome.stdout
+}
+
+test "--position changes nothing, and is up to date whenever the filter waits" with scenarios {
+  with_tool(() => {
+    expect run_command("--position").exit_code == 2
+    expect position() == "none\n"
+    process = start_command("--state kept")
+    process.type_text(stream([`{"at":5,"op":"tick"}`]))
+    expect process.wait_for_exit(1s) is none and position() == "none\n"
+    process.type_text(line(0, 10, "delete", "a") + "\n" + `{"seq":1,"at":20,`)
+    expect process.wait_for_exit(1s) is none and position() == "0\n"
+    process.type_text(stream([`"op":"tick"}`]) + line(0, 10, "delete", "a"))
+    expect process.wait_for_exit(1s) is none and position() == "1\n"
+    process.type_text(line(3, 30, "delete", "b"))
+    expect process.wait_for_exit(1s) == 1 and position() == "1\n"
+    expect run_command("--state kept", line(3, 30, "delete", "b"))
+      == CommandResult { exit_code: 1, stderr: "coalesce: line 1: expected seq 2, but got 3\n" }
   })
 }
