@@ -1,4 +1,4 @@
-// coalesce [--window TIME] [--state DIR [--position]] [FILE]
+// coalesce [--window TIME] [--state DIR [--position | --resend-after N]] [FILE]
 must only panic explicitly
 
 import cli
@@ -13,17 +13,25 @@ import ./sequence { Gap, Sequence }
 import ./store { Store, StoreError, saved_position }
 
 type Window = Duration where it >= 0s, "can't be negative"
+type OutputNumber = Int where it >= 0, "can't be negative"
 
 // Merges bursts of listing changes into their net effect. Reads and writes JSON lines.
 data Options {
-  file: cli.FileOrDash?,  // the changes, if they aren't on standard input
-  window: Window = 5s,    // the longest that a change may wait, by the stream's clock
-  state: cli.File?,       // a folder for what the next run needs, even after a kill
-  position: Bool,         // print the last input seq that was saved, and stop
-} where state is not none or not position, "--position needs --state"
+  file: cli.FileOrDash?,        // the changes, if they aren't on standard input
+  window: Window = 5s,          // the longest that a change may wait, by the stream's clock
+  state: cli.File?,             // a folder for what the next run needs, even after a kill
+  position: Bool,               // print the last input seq that was saved, and stop
+  resend_after: OutputNumber?,  // first send again all the output that follows this seq
+}
+  where state is not none or not position, "--position needs --state",
+    state is not none or resend_after is none, "--resend-after needs --state",
+    not position or resend_after is none, "--position and --resend-after can't be combined"
 
 Options is cli.Cli {
-  file as "FILE", window as "-w --window TIME", state as "--state DIR"
+  file as "FILE",
+  window as "-w --window TIME",
+  state as "--state DIR",
+  resend_after as "--resend-after N"
 }
 
 fn print_all(take changes: List<Change>) {
@@ -77,7 +85,7 @@ fn deliver(edit store: Store?, filter: Filter) {
 
 // Opens the store, and sends what the last run left unsent.
 fn recover(folder: Path, options: Options) -> Store {
-  var store = Store.open(folder, options.window.ms())
+  var store = Store.open(folder, options.window.ms(), options.resend_after)
   store.each_unwritten(write_lines)
   store.mark_written()
   store
@@ -244,6 +252,8 @@ fn explain(problem: StoreError) -> LogLine {
     :in_use => "the state folder is in use by another filter"
     :damaged => "the state folder is damaged"
     :unusable(cause) => "the state folder is unusable: {cause}"
+    :not_given_out(last) => "--resend-after is above the last seq given out, which is {last}"
+    :not_kept(first) => "--resend-after is too early: output before seq {first} is no longer kept"
   }
 }
 

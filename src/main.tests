@@ -419,7 +419,13 @@ test "however a run ends, it only names a line or succeeds if its reader got eve
 }
 
 fn options_with(window: Time) -> Options {
-  Options { file: none, window: Duration.from_ms(window), state: none, position: false }
+  Options {
+    file: none,
+    window: Duration.from_ms(window),
+    state: none,
+    position: false,
+    resend_after: none,
+  }
 }
 
 // Standard output on a disk with room for only so many lines. Like the real one, it only reports a

@@ -8,7 +8,12 @@ import ./journal { Damaged, Journal, Mark }
 import ./saved { Holding, Output, Record, Replay }
 import ./sequence { Seq }
 
-pub type StoreError = in_use | damaged | unusable(io.Error)
+pub type StoreError =
+  | in_use
+  | damaged
+  | unusable(io.Error)
+  | not_given_out(last: Seq)
+  | not_kept(first: Int)
 
 // The journal's mark is the number of the last line that's known to have been written.
 pub type Store {
@@ -62,16 +67,26 @@ pub fn saved_position(folder: Path) -> Seq? {
   position
 }
 
-// Locks the folder, and gives numbers to all that the last run still held.
-pub fn Store.open(folder: Path, window: Time) -> Store {
+fn check_resend(replay: Replay, received: Mark?) {
+  number = received else return
+  if number > replay.given_out { fail StoreError.not_given_out(replay.given_out) }
+  if number < replay.dropped { fail StoreError.not_kept(replay.dropped + 1) }
+}
+
+// Locks the folder, and gives numbers to all that the last run still held. `received` is the
+// last line that the index has, if we're told.
+pub fn Store.open(folder: Path, window: Time, received: Mark?) -> Store {
   on_disk(() => {
+    // A refusal mustn't make the folder.
+    if not io.exists(folder) { check_resend(Replay(), received) }
     io.make_folders(folder)
     lock = io.lock("{folder}/", 0s) catch io.Error { reason: :busy, .. } { fail StoreError.in_use }
     (replay, written) = load(folder)
+    check_resend(replay, received)
     first = replay.restart(window)
     Store {
       lock,
-      journal: rewrite(journal_in(folder), written, first),
+      journal: rewrite(journal_in(folder), received else written, first),
       position: first.position,
       output: Output { after: first.output.last() },
     }

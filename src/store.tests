@@ -49,6 +49,37 @@ test "the numbers carry over from run to run, and the clock doesn't" with scenar
     ])
 
     expect run_command("--state kept --window 1s", input) == CommandResult { stdout: output }
+
+    input = stream([
+      `{"seq":47,"at":2600,"op":"delete","shop":"ani","product":"batik"}`,
+      `{"seq":48,"at":3000,"op":"takedown","shop":"ani","product":"kopi"}`,
+    ])
+
+    output = stream([
+      `{"seq":4,"at":1600,"op":"update","shop":"ani","product":"kopi","by":-3,"stock":97}`,
+      `{"seq":5,"at":1300,"op":"update","shop":"ani","product":"kopi","fields":{"price":39000},"by":-4,"stock":93}`,
+      `{"seq":6,"at":2600,"op":"delete","shop":"ani","product":"batik"}`,
+      `{"seq":7,"at":3000,"op":"takedown","shop":"ani","product":"kopi"}`,
+    ])
+
+    expect run_command("--state kept --resend-after 3", input) == CommandResult { stdout: output }
+
+    input = stream([`{"seq":49,"at":4000,"op":"create","shop":"ani","product":"teh","stock":5}`])
+
+    stderr = "coalesce: --resend-after is above the last seq given out, which is 7\n"
+    expect run_command("--state kept --resend-after 8", input)
+      == CommandResult { exit_code: 2, stderr }
+
+    input = stream([
+      `{"seq":49,"at":4000,"op":"create","shop":"ani","product":"teh","stock":5}`,
+      `{"at":4100,"op":"update","shop":"ani","product":"teh","by":-1,"stock":4}`,
+    ])
+
+    output = stream([`{"seq":8,"at":4000,"op":"create","shop":"ani","product":"teh","stock":5}`])
+
+    stderr = "coalesce: line 2: with --state, a change needs its \"seq\"\n"
+    expect run_command("--state kept --resend-after 7", input)
+      == CommandResult { exit_code: 1, stdout: output, stderr }
   })
 }
 
@@ -196,5 +227,42 @@ test "--position changes nothing, and is up to date whenever the filter waits" w
     expect process.wait_for_exit(1s) == 1 and position() == "1\n"
     expect run_command("--state kept", line(3, 30, "delete", "b"))
       == CommandResult { exit_code: 1, stderr: "coalesce: line 1: expected seq 2, but got 3\n" }
+  })
+}
+
+test "--resend-after needs --state and a number that was given out" with scenarios {
+  with_tool(() => {
+    for wrong in [
+      "--resend-after 0",
+      "--state kept --resend-after=-1",
+      "--state kept --resend-after 0 --position",
+    ] {
+      expect run_command(wrong).exit_code == 2
+    }
+
+    reason = "--resend-after is above the last seq given out, which is 0"
+    expect_refusal("--state kept --resend-after 1", reason)
+
+    // What a killed run held has no number yet.
+    process = start_command("--state kept --resend-after 0")
+    process.type_text(line(0, 10, "delete", "a"))
+    expect process.wait_for_exit(1s) is none
+    process.signal(:kill)
+    expect process.wait_for_exit(1s) == 137
+    expect_refusal("--state kept --resend-after 1", reason)
+  })
+}
+
+test "a resend that's lost is made by the next run, unless that's told otherwise" with scenarios {
+  with_tool(() => {
+    sent = [1, 2, 3].map(seq => line(seq, seq, "takedown", "a"))
+    expect run_command("--state kept", sent.join("")) == CommandResult { stdout: sent.join("") }
+    process = start_command("--state kept --resend-after 1")
+    process.close_output()
+    expect process.wait_for_exit(1s) == 141
+
+    (option, received) = each(("", 1), ("--resend-after 2", 2))
+    expect run_command("--state kept {option}")
+      == CommandResult { stdout: sent[received..].join("") }
   })
 }
