@@ -10,7 +10,7 @@ import ./coalescer { Conflict }
 import ./filter { Filter }
 import ./lines { Entry, Malformed }
 import ./sequence { Gap, Sequence }
-import ./store { Store, StoreError, saved_position }
+import ./store { Limits, Store, StoreError, saved_position }
 
 type Window = Duration where it >= 0s, "can't be negative"
 type OutputNumber = Int where it >= 0, "can't be negative"
@@ -81,11 +81,12 @@ fn deliver(edit store: Store?, filter: Filter) {
   edit open = store else return flush_output()
   write_lines(open.save(filter))
   open.mark_written()
+  open.compact_if_due(filter)
 }
 
 // Opens the store, and sends what the last run left unsent.
-fn recover(folder: Path, options: Options) -> Store {
-  var store = Store.open(folder, options.window.ms(), options.resend_after)
+fn recover(folder: Path, options: Options, limits: Limits) -> Store {
+  var store = Store.open(folder, options.window.ms(), options.resend_after, limits)
   store.each_unwritten(write_lines)
   store.mark_written()
   store
@@ -209,7 +210,7 @@ fn pass_input(file: cli.FileOrDash?, edit filter: Filter, edit store: Store?) ->
   :end_of_input(number)
 }
 
-fn run(options: Options) -> Outcome {
+fn run(options: Options, limits: Limits) -> Outcome {
   // All that the filter gives out is printed, once and in order, before another line is handled.
   claim never uses Stdout except [print_all, write_lines, flush_output]
   claim before print_all(changes) {
@@ -231,7 +232,7 @@ fn run(options: Options) -> Outcome {
 
   {
     var filter = Filter(options.window.ms()), store: Store? = none
-    if options.state is some(folder) { store = recover(folder.path(), options) }
+    if options.state is some(folder) { store = recover(folder.path(), options, limits) }
     outcome = pass_input(options.file, edit filter, edit store)
 
     // Going on would skip a number or print one that isn't saved. The next run sends the rest.
@@ -282,7 +283,7 @@ fn print_position(folder: Path) -> u8 {
   0
 }
 
-pub fn main() -> u8 {
+pub fn main_with(limits: Limits) -> u8 {
   // Ending by a signal without a word would look like being killed, with changes lost.
   claim before Signals.exit_with_signal(_) { io.report called }
 
@@ -290,7 +291,7 @@ pub fn main() -> u8 {
   if options.position and options.state is some(folder) { return print_position(folder.path()) }
 
   // A signal cancels the read, so `run` still sends what's held. The hour is for a slow reader.
-  (outcome, received) = sockets.until_signal([:int, :term, :hup], 1h, () => run(options))
+  (outcome, received) = sockets.until_signal([:int, :term, :hup], 1h, () => run(options, limits))
   if received is some(:pipe) { return 141 }  // `| head` needs no message.
   exit_code = report(outcome, is_signaled: received is not none)
 
@@ -301,3 +302,5 @@ pub fn main() -> u8 {
 
   exit_code
 }
+
+fn main() -> u8 { main_with(Limits {}) }

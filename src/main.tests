@@ -465,7 +465,7 @@ test "wherever the disk fills up, the filter doesn't wait for another line" (
   }
 
   model.flush()
-  outcome = run(options_with(window))
+  outcome = run(options_with(window), Limits {})
   expect outcome
     == if model.out.size > room { :output_lost(:full) } else { :end_of_input(steps.size) }
   expect Stdin.scheduled.size == lines_after_loss
@@ -492,7 +492,7 @@ BrokenInput is system.Stdin {
 // A scenario's input can't fail, so this does what main does when there's no signal.
 fn run_until_read_fails(take input: BrokenInput, window: Time, room: Int) -> CommandResult {
   with Stdin = take input, Stdout, Console = SmallDisk { room }, Log = FakeLog.new() {
-    outcome = run(options_with(window))
+    outcome = run(options_with(window), Limits {})
     CommandResult {
       exit_code: report(outcome, is_signaled: false),
       stdout: Console.printed,

@@ -15,10 +15,18 @@ pub type StoreError =
   | not_given_out(last: Seq)
   | not_kept(first: Int)
 
+// Only tests change these.
+pub data Limits {
+  kept_lines: Size = 100_000,  // How many lines can be sent again once they've been written.
+  min_growth: Size = 1 << 20,  // The bytes that a small journal gains before it's rewritten.
+}
+
 // The journal's mark is the number of the last line that's known to have been written.
 pub type Store {
   lock: io.Lock,
+  limits: Limits,
   journal: Journal,
+  compact_size: Size,  // The journal's size when it was last rewritten.
   pub readonly position: Seq?,
   accepted: List<List<u8>> = [],  // The input since the last save.
   output: Output,                 // The output since the last save, which can't be printed yet.
@@ -47,13 +55,14 @@ fn load(folder: Path) -> (Replay, Mark) {
 
 fn journal_in(folder: Path) -> Path { "{folder}/journal" }
 
-// Replaces the journal with its output and then `latest`, which has to have all that's held.
-fn rewrite(path: Path, written: Mark, latest: Record) -> Journal {
+// Replaces the journal with the output that has to be kept, and then `latest`, which has to have
+// all that's held.
+fn rewrite(path: Path, written: Mark, latest: Record, limits: Limits) -> Journal {
   Journal.create(path, written, add => {
     _ = each_record(path, record => {
-      if not record.output.lines.is_empty() {
-        add(bytes.encode(Record { ..record, holding: :accepted([]) }))
-      }
+      var kept = Record { ..record, holding: :accepted([]) }
+      kept.output.drop_through(written - limits.kept_lines)
+      if not kept.output.lines.is_empty() { add(bytes.encode(kept)) }
     })
 
     add(bytes.encode(latest))
@@ -75,7 +84,7 @@ fn check_resend(replay: Replay, received: Mark?) {
 
 // Locks the folder, and gives numbers to all that the last run still held. `received` is the
 // last line that the index has, if we're told.
-pub fn Store.open(folder: Path, window: Time, received: Mark?) -> Store {
+pub fn Store.open(folder: Path, window: Time, received: Mark?, limits: Limits) -> Store {
   on_disk(() => {
     // A refusal mustn't make the folder.
     if not io.exists(folder) { check_resend(Replay(), received) }
@@ -84,9 +93,12 @@ pub fn Store.open(folder: Path, window: Time, received: Mark?) -> Store {
     (replay, written) = load(folder)
     check_resend(replay, received)
     first = replay.restart(window)
+    rewritten = rewrite(journal_in(folder), received else written, first, limits)
     Store {
       lock,
-      journal: rewrite(journal_in(folder), received else written, first),
+      limits,
+      compact_size: rewritten.size(),
+      journal: rewritten,
       position: first.position,
       output: Output { after: first.output.last() },
     }
@@ -131,4 +143,12 @@ pub fn Store.save(edit self, filter: Filter) -> List<Text> {
 // Notes that all the saved lines have been written, so that the next run doesn't send them.
 pub fn Store.mark_written(edit self) {
   if @journal.mark != @output.after { on_disk(() => @journal.set_mark(@output.after)) }
+}
+
+// Drops the old input and output once the journal has grown by half. Call it just after a save.
+pub fn Store.compact_if_due(edit self, filter: Filter) {
+  if @journal.size() - @compact_size < max(@compact_size / 2, @limits.min_growth) { return }
+  latest = Record { position: @position, holding: :whole(filter.snapshot()), output: @output }
+  @journal = on_disk(() => rewrite(@journal.path, @journal.mark, latest, @limits))
+  @compact_size = @journal.size()
 }

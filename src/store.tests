@@ -6,7 +6,11 @@ import server/scenarios {
 import ./main
 import ./texts { stream }
 
-fn with_tool(scene: fn()) { scenarios.run(main.main, autostart: false, scene) }
+fn with_limits(limits: Limits, scene: fn()) {
+  scenarios.run(() => main.main_with(limits), autostart: false, scene)
+}
+
+fn with_tool(scene: fn()) { with_limits(Limits {}, scene) }
 
 test "the numbers carry over from run to run, and the clock doesn't" with scenarios {
   with_tool(() => {
@@ -264,5 +268,29 @@ test "a resend that's lost is made by the next run, unless that's told otherwise
     (option, received) = each(("", 1), ("--resend-after 2", 2))
     expect run_command("--state kept {option}")
       == CommandResult { stdout: sent[received..].join("") }
+  })
+}
+
+test "the folder keeps the latest lines and what's held, and stops growing" with scenarios {
+  with_limits(Limits { kept_lines: 10, min_growth: 0 }, () => {
+    process = start_command("--state kept")
+    process.type_text(line(0, 0, "delete", "held"))
+    sent = List.filled_by(100, n => line(n + 1, 7, "takedown", "a"))
+    for takedown in sent {
+      process.type_text(takedown)
+      expect process.wait_for_exit(1s) is none
+      expect disk_contents().0.values().sum(file => file.size) < 2500
+    }
+
+    process.signal(:kill)
+    expect process.wait_for_exit(1s) == 137 and process.stdout() == sent.join("")
+    held = line(101, 7, "delete", "held")
+    expect run_command("--state kept") == CommandResult { stdout: held }
+    expect_refusal(
+      "--state kept --resend-after 89",
+      "--resend-after is too early: output before seq 91 is no longer kept",
+    )
+    expect run_command("--state kept --resend-after 90")
+      == CommandResult { stdout: sent[90..].join("") + held }
   })
 }
