@@ -14,39 +14,39 @@ pub type Mark = Int where it >= 0
 
 data Header { whole_size: Size, mark: Mark }
 
+// The file has its signature, two copies of the header, and then the records.
 const signature = "coalesce journal"
-const header_size = 36  // The signature, two numbers and a checksum.
+const header_size = 20  // Two numbers and a checksum.
+const header_offsets = [signature.size, signature.size + header_size]
+const records_offset = signature.size + 2 * header_size
 const prefix_size = 12  // A record's size and checksum.
 
 fn Header.encode(self) -> List<u8> {
-  var encoded = copy signature.bytes
-  encoded.put_le64(u64(@whole_size))
-  encoded.put_le64(u64(@mark))
+  var encoded = concat([u64(@whole_size).le_bytes(), u64(@mark).le_bytes()])
   encoded.put_le32(crc.crc32c(0, encoded))
   encoded
 }
 
 fn Header.decode(encoded: [u8]) -> Header? {
-  whole_size = try Size.of(try Int.of(try encoded.le64(16)))
-  mark = try Mark.of(try Int.of(try encoded.le64(24)))
+  whole_size = try Size.of(try Int.of(try encoded.le64(0)))
+  mark = try Mark.of(try Int.of(try encoded.le64(8)))
   header = Header { whole_size, mark }
   if header.encode() == encoded { header } else { none }
 }
 
-// A running filter may be writing the header, so it's only damaged if it reads the same twice.
 fn read_header(file: io.File) -> Header {
-  var previous = List<u8>()
-  loop {
-    encoded = file.read_exact(0, header_size) else fail Damaged {}
-    if Header.decode(encoded) is some(header) { return header }
-    if encoded == previous { fail Damaged {} }
-    previous = encoded
+  start = file.read_exact(0, records_offset) else fail Damaged {}
+  if not start.starts_with(signature) { fail Damaged {} }
+  for at in header_offsets {
+    if Header.decode(start[at..at + header_size]) is some(header) { return header }
   }
+
+  fail Damaged {}
 }
 
 // Where the records so far end. The checksum covers them all, so a record is only good in its
 // place.
-data End { size: Size = header_size, checksum: u32 = 0 }
+data End { size: Size = records_offset, checksum: u32 = 0 }
 
 fn End.after(self, record: [u8]) -> End {
   checksum = crc.crc32c(crc.crc32c(@checksum, u64(record.size).le_bytes()), record)
@@ -91,9 +91,10 @@ pub fn Journal.create<E>(
 ) -> Journal {
   var end = End {}
   file_changes.save_by_writer(path, (edit writer) => {
-    writer.add([0; header_size])
+    writer.add([0; records_offset])
     fill(record => writer.add(end.frame(record)))
-    writer.rewrite(0, Header { whole_size: end.size, mark }.encode())
+    header = Header { whole_size: end.size, mark }.encode()
+    writer.rewrite(0, concat([signature, header, header]))
   })
 
   Journal { path, mark, end }
@@ -104,8 +105,14 @@ pub fn Journal.size(self) -> Size { @end.size }
 // The record is on the disk when this returns.
 pub fn Journal.append(edit self, record: [u8]) {
   file = @reopen()
+  synced_size = @end.size
   file.add(@end.frame(record))
-  file.sync()
+  file.sync() catch e {
+    // The record would read back as if it were saved. If this fails too, `e` is still the cause.
+    _ = Disk.truncate_and_reopen(file.handle, synced_size)
+    fail e
+  }
+
   @write_header(file)
 }
 
@@ -114,9 +121,10 @@ pub fn Journal.set_mark(edit self, mark: Mark) {
   @write_header(@reopen())
 }
 
-// The header is within one sector, so it can't be torn. An old one will do, so it needs no sync.
+// The copies are written in turn, so one is always whole. An old one will do, so there's no sync.
 fn Journal.write_header(self, file: io.File) {
-  file.write_at(0, Header { whole_size: @end.size, mark: @mark }.encode())
+  header = Header { whole_size: @end.size, mark: @mark }.encode()
+  for at in header_offsets { file.write_at(at, header) }
 }
 
 // If the file were kept open, saving would seem to work after someone had removed it.

@@ -22,7 +22,7 @@ test "the records and the latest mark are read back" {
   expect journal.size() == io.read("journal").size
 }
 
-test "changing any bit, or cutting the file anywhere, is damage" {
+test "cutting the file anywhere, or changing any bit that has no spare copy, is damage" {
   _ = sample()
   whole = io.read("journal")
   for at in 0..whole.size {
@@ -32,6 +32,12 @@ test "changing any bit, or cutting the file anywhere, is damage" {
       var changed = copy whole
       changed[at] ^= u8(1 << bit)
       io.save("journal", changed)
+      if 16 <= at < 56 {
+        expect contents() == (["one", "", "three"], 5)
+        changed[if at < 36 { at + 20 } else { at - 20 }] ^= u8(1 << bit)
+        io.save("journal", changed)
+      }
+
       expect contents() fails Damaged {}
     }
   }

@@ -276,7 +276,7 @@ fn report(outcome: Outcome, is_signaled: Bool) -> u8 {
 
 fn print_position(folder: Path) -> u8 {
   claim never uses Stdin
-  claim never uses files except [files.read]
+  claim never uses files except [files.read, io.sync, io.sync_parent]
 
   position = saved_position(folder) catch e { return report(:store_failed(e), is_signaled: false) }
   Console.print(if position is some(seq) { "{seq}" } else { "none" })

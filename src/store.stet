@@ -72,7 +72,16 @@ fn rewrite(path: Path, written: Mark, latest: Record, limits: Limits) -> Journal
 // The last input number that was saved. This takes no lock, so it works while a filter is running.
 pub fn saved_position(folder: Path) -> Seq? {
   var position: Seq? = none
-  _ = on_disk(() => each_record(journal_in(folder), record => { position = record.position }))
+  on_disk(() => {
+    _ = each_record(journal_in(folder), record => { position = record.position })
+
+    // The writer may not have reached its sync, and a power cut mustn't take the answer back.
+    if position is not none {
+      io.sync(journal_in(folder))
+      io.sync_parent(journal_in(folder))
+    }
+  })
+
   position
 }
 
