@@ -50,7 +50,8 @@ data End { size: Size = records_offset, checksum: u32 = 0 }
 
 fn End.after(self, record: [u8]) -> End {
   checksum = crc.crc32c(crc.crc32c(@checksum, u64(record.size).le_bytes()), record)
-  End { size: @size + prefix_size + record.size, checksum }
+  size = Size.of(@size + prefix_size + record.size) else panic("no disk holds a file this large")
+  End { size, checksum }
 }
 
 // Moves past the record, and returns it as the file has it.

@@ -56,6 +56,9 @@ const atomic_write_size = 4096
 // Writes a few whole lines at a time, so that a kill leaves no half line in a pipe, and nothing is
 // printed after a loss.
 fn write_lines(texts: [Text]) {
+  claim fails == Stdout.flush returned :failed(_)
+  claim Stdout.flush called
+
   var unflushed = 0
   for text in texts {
     if unflushed + text.size + 1 > atomic_write_size {
@@ -72,12 +75,19 @@ fn write_lines(texts: [Text]) {
 
 // With a store, the changes wait there for `deliver`.
 fn send(edit store: Store?, take changes: List<Change>) {
+  claim print_all.calls.size == (if old store is none { 1 } else { 0 })
+  claim before print_all(printed) { identical(printed, old changes) }
+
   if edit store is some(open) { open.add_output(changes) } else { print_all(changes) }
 }
 
 // Gets all that was sent to the reader. With a store it's saved first, since a number that has been
 // printed must never be given out again.
 fn deliver(edit store: Store?, filter: Filter) {
+  claim (store is none) == (old store is none)
+  claim (fails OutputLost(_)) == Stdout.flush returned :failed(_)
+  claim if store is none or succeeds { Stdout.flush called }
+
   edit open = store else return flush_output()
   write_lines(open.save(filter))
   open.mark_written()
@@ -86,6 +96,8 @@ fn deliver(edit store: Store?, filter: Filter) {
 
 // Opens the store, and sends what the last run left unsent.
 fn recover(folder: Path, options: Options, limits: Limits) -> Store {
+  claim (fails OutputLost(_)) == Stdout.flush returned :failed(_)
+
   var store = Store.open(folder, options.window.ms(), options.resend_after, limits)
   store.each_unwritten(write_lines)
   store.mark_written()
@@ -114,11 +126,12 @@ fn pass_line(edit filter: Filter, edit sequence: Sequence, line: [u8]) -> Bool {
   claim filter.clock() <= max((old filter).clock(), 99_999_999_999_999)
   claim if fails Malformed(_) { identical(filter, old filter) }
 
-  // Rule 8. A well-formed takedown never stops the feed, unless it follows a gap.
+  // Rule 8. A well-formed takedown never stops the feed, unless its number is wrong or missing.
   claim if lines.parse(line) returns entry
       and entry.event is :change(change)
       and change.action is :takedown
-      and lead(entry.seq, (old sequence).last) <= 1 {
+      and lead(entry.seq, (old sequence).last) <= 1
+      and (entry.seq is not none or not (old sequence).is_required) {
     succeeds
   }
 
@@ -183,10 +196,16 @@ fn pass_input(file: cli.FileOrDash?, edit filter: Filter, edit store: Store?) ->
     :output_lost(_) | :store_failed(_) => pass_line never failed
   }
 
+  claim (result is :output_lost(_)) == Stdout.flush returned :failed(_)
+  claim (store is none) == (old store is none)
+  claim if old store is not none { print_all never called }
+
   var number = 0, sequence = Sequence { last: store?.position, is_required: store is not none }
   {
     var input = io.reader_or_stdin(file?.path())
     while input.read_line() is some(line) {
+      invariant (store is none) == (old store is none)
+
       number += 1
       is_accepted = pass_line(edit filter, edit sequence, line)
       if is_accepted and edit store is some(open) { open.add_input(line, sequence.last) }
@@ -211,19 +230,27 @@ fn pass_input(file: cli.FileOrDash?, edit filter: Filter, edit store: Store?) ->
 }
 
 fn run(options: Options, limits: Limits) -> Outcome {
-  // All that the filter gives out is printed, once and in order, before another line is handled.
+  // All that the filter gives out is sent, once and in order, before another line is handled.
   claim never uses Stdout except [print_all, write_lines, flush_output]
-  claim before print_all(changes) {
-    print_all.calls.size + 1 == Filter.take_output.calls.size
+  claim never uses print_all except [send]
+  claim never uses write_lines except [deliver, recover]
+  claim if options.state is none { write_lines never called }
+  claim before send(open, changes) {
+    (open is none) == (options.state is none)
+      and send.calls.size + 1 == Filter.take_output.calls.size
       and last Filter.take_output returned taken
       and identical(taken, changes)
   }
 
-  claim before pass_line(_, _, _) { print_all.calls.size == pass_line.calls.size }
+  claim before pass_line(_, _, _) { send.calls.size == pass_line.calls.size }
 
-  // Rule 6. However the input ends, the filter is finished, and what it held is printed.
-  claim Filter.finish returned _
-  claim after Filter.finish(_) returned _ { print_all called }
+  // Rule 6. However the input ends, the filter is finished, and what it held is sent. Only a run
+  // with a store can leave that to the next one.
+  claim if options.state is none or result is not :output_lost(_) | :store_failed(_) {
+    Filter.finish returned _ and after send(_, _) returned _ { deliver called }
+  }
+
+  claim after Filter.finish(_) returned _ { send called }
   claim before pass_line(_, _, _) { Filter.finish never called }
 
   // Rule 7. All that was printed is known to have been written, or else the outcome says so.

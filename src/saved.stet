@@ -4,20 +4,23 @@ import ./change { Change, Time }
 import ./coalescer { Coalescer, Snapshot }
 import ./journal { Damaged }
 import ./lines
-import ./sequence { Seq }
+import ./sequence { Seq, max_seq }
 
 // Numbered lines of output, just as they're printed. The first has the number that follows `after`.
-pub data Output { after: Seq, lines: List<Text> = [] }
+pub data Output { after: Seq, lines: List<Text> = [] } where after + lines.size <= max_seq
 
 pub fn Output.last(self) -> Seq { @after + @lines.size }
 
 pub fn Output.add(edit self, take changes: List<Change>) {
-  for change in take changes { @lines.push(lines.format(change, @last() + 1)) }
+  for change in take changes {
+    seq = Seq.of(@last() + 1) else panic("the numbers last for 200 years of a flash sale")
+    @lines.push(lines.format(change, seq))
+  }
 }
 
 // Drops the lines up to this number.
 pub fn Output.drop_through(edit self, number: Int) {
-  count = (number - @after).clamp(0, @lines.size)
+  count = number.clamp(@after, @last()) - @after
   @lines.remove_range(0, count)
   @after += count
 }
