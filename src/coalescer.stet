@@ -122,14 +122,26 @@ pub fn Coalescer.holds_nothing(self) -> Bool { @held.is_empty() }
 // All that it takes to bring a coalescer back in a later run.
 pub data Snapshot { window: Time, clock: Time, arrivals: Int, held: Map<Item, Held> }
 
+spec fn Coalescer.matches(self, snapshot: Snapshot) -> Bool {
+  (@window, @clock, @arrivals) == (snapshot.window, snapshot.clock, snapshot.arrivals)
+    and every item: Item { identical(@held.get(item), snapshot.held.get(item)) }
+}
+
 pub fn Coalescer.snapshot(self) -> Snapshot {
+  claim @matches(result)
+
   var held = Map<Item, Held>()
-  for entry in @held.iter() { held[entry.key] = entry.value }
+  for item in @held.keys() {
+    held[item] = @held.get(item) else panic("it's one of the keys")
+  }
+
   Snapshot { window: @window, clock: @clock, arrivals: @arrivals, held }
 }
 
 // Only the timers that have something to send are set again.
 pub fn Coalescer.restore(snapshot: Snapshot) -> Coalescer {
+  claim if every _, held in snapshot.held { not held.is_empty() } { result.matches(snapshot) }
+
   var restored = Coalescer {
     window: snapshot.window,
     clock: snapshot.clock,
@@ -141,6 +153,9 @@ pub fn Coalescer.restore(snapshot: Snapshot) -> Coalescer {
 }
 
 fn Coalescer.put_back(edit self, item: Item, held: Held) {
+  claim is_same_except(old @held, @held, item)
+  claim held.is_empty() or identical(@held.get(item), some(held))
+
   if held.is_empty() { return }
   if held.deletion is some(since) { @timers.push(Timer { since, item }, is_sooner) }
   if held.write?.since is some(since) { @timers.push(Timer { since, item }, is_sooner) }

@@ -105,6 +105,10 @@ pub fn Journal.size(self) -> Size { @end.size }
 
 // The record is on the disk when this returns.
 pub fn Journal.append(edit self, record: [u8]) {
+  claim if succeeds {
+    io.File.add returned _ and after io.File.add(_, _) returned _ { io.File.sync returned _ }
+  }
+
   file = @reopen()
   synced_size = @end.size
   file.add(@end.frame(record))

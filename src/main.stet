@@ -57,7 +57,13 @@ const atomic_write_size = 4096
 // printed after a loss.
 fn write_lines(texts: [Text]) {
   claim fails == Stdout.flush returned :failed(_)
-  claim Stdout.flush called
+  claim Stdout.flush called and after Console.print(_) returned _ { Stdout.flush called }
+  claim if succeeds { Console.print.calls.size == texts.size }
+  claim before Console.print(line) {
+    texts.get(Console.print.calls.size) is some(text)
+      and line == text
+      and Stdout.flush never returned :failed(_)
+  }
 
   var unflushed = 0
   for text in texts {
@@ -75,6 +81,7 @@ fn write_lines(texts: [Text]) {
 
 // With a store, the changes wait there for `deliver`.
 fn send(edit store: Store?, take changes: List<Change>) {
+  claim (store is none) == (old store is none)
   claim print_all.calls.size == (if old store is none { 1 } else { 0 })
   claim before print_all(printed) { identical(printed, old changes) }
 
@@ -86,7 +93,13 @@ fn send(edit store: Store?, take changes: List<Change>) {
 fn deliver(edit store: Store?, filter: Filter) {
   claim (store is none) == (old store is none)
   claim (fails OutputLost(_)) == Stdout.flush returned :failed(_)
+  claim if fails StoreError(_) { store is not none }
   claim if store is none or succeeds { Stdout.flush called }
+
+  // Rules 13 and 14. All is saved, then written, and only then marked as written.
+  claim if succeeds and store is some(saved) { saved.is_saved() }
+  claim before write_lines(texts) { last Store.save returned saved and texts == saved[..] }
+  claim before Store.mark_written(_) { write_lines returned _ }
 
   edit open = store else return flush_output()
   write_lines(open.save(filter))
@@ -146,6 +159,9 @@ fn pass_line(edit filter: Filter, edit sequence: Sequence, line: [u8]) -> Bool {
   // No refused line uses up its number.
   claim if fails { sequence == old sequence }
 
+  // A line that's skipped leaves nothing to save.
+  claim if succeeds and not result { identical(filter, old filter) and sequence == old sequence }
+
   if line.trim().is_empty() { return false }
   Entry { seq, event } = lines.parse(line)
   if sequence.is_required and seq is none and event is :change(_) {
@@ -185,6 +201,16 @@ fn pass_input(file: cli.FileOrDash?, edit filter: Filter, edit store: Store?) ->
       and Stdout.flush never returned :failed(_)
   }
 
+  // Rule 14. A read can only wait once all that came before it has been delivered.
+  claim before io.Reader.read_line(reader, _) {
+    reader.buffered().has('\n') or after pass_line(_, _, _) returned _ { deliver returned _ }
+  }
+
+  claim before io.Reader.read_line(_, _) { deliver never failed }
+  claim before deliver(open, _) {
+    open is none or after pass_line(_, _, _) returned true { Store.add_input called }
+  }
+
   // Rule 10. The line that's named is the last that was handled, so it's safe to resume after it.
   claim match result {
     :end_of_input(number) => number == pass_line.calls.size
@@ -196,6 +222,7 @@ fn pass_input(file: cli.FileOrDash?, edit filter: Filter, edit store: Store?) ->
     :output_lost(_) | :store_failed(_) => pass_line never failed
   }
 
+  // These are for the proof of rule 7 in `run`.
   claim (result is :output_lost(_)) == Stdout.flush returned :failed(_)
   claim (store is none) == (old store is none)
   claim if old store is not none { print_all never called }

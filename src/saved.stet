@@ -12,6 +12,13 @@ pub data Output { after: Seq, lines: List<Text> = [] } where after + lines.size 
 pub fn Output.last(self) -> Seq { @after + @lines.size }
 
 pub fn Output.add(edit self, take changes: List<Change>) {
+  // Rule 13. Each change gets the next number, and the earlier lines keep theirs.
+  claim @after == old @after and @lines.size == (old @lines).size + (old changes).size
+  claim every n, line in old @lines { @lines[n] == line }
+  claim every n, change in old changes {
+    @lines[(old @lines).size + n] == lines.format(change, (old self).last() + n + 1)
+  }
+
   for change in take changes {
     seq = Seq.of(@last() + 1) else panic("the numbers last for 200 years of a flash sale")
     @lines.push(lines.format(change, seq))
@@ -20,6 +27,9 @@ pub fn Output.add(edit self, take changes: List<Change>) {
 
 // Drops the lines up to this number.
 pub fn Output.drop_through(edit self, number: Int) {
+  claim @last() == (old self).last() and @after == min(max(number, old @after), @last())
+  claim @lines == (old @lines)[@after - old @after..]
+
   count = number.clamp(@after, @last()) - @after
   @lines.remove_range(0, count)
   @after += count

@@ -131,8 +131,15 @@ pub fn Store.add_input(edit self, take line: List<u8>, position: Seq?) {
 
 pub fn Store.add_output(edit self, take changes: List<Change>) { @output.add(changes) }
 
+pub spec fn Store.is_saved(self) -> Bool { @accepted.is_empty() and @output.lines.is_empty() }
+
 // Saves all that was added, and returns the lines that can now be printed.
 pub fn Store.save(edit self, filter: Filter) -> List<Text> {
+  // Rule 13. The numbers go on from where they were, and no line comes out without being saved.
+  claim @output.last() == (old @output).last()
+  claim if succeeds { @is_saved() and result == (old @output).lines }
+  claim if succeeds and not (old self).is_saved() { Journal.append returned _ }
+
   if @accepted.is_empty() and @output.lines.is_empty() { return [] }
   accepted = replace(edit @accepted, [])
   output = replace(edit @output, Output { after: @output.last() })
@@ -154,8 +161,11 @@ pub fn Store.mark_written(edit self) {
   if @journal.mark != @output.after { on_disk(() => @journal.set_mark(@output.after)) }
 }
 
-// Drops the old input and output once the journal has grown by half. Call it just after a save.
+// Drops the old input and output once the journal has grown by half.
 pub fn Store.compact_if_due(edit self, filter: Filter) {
+  proved require @is_saved()
+  claim @is_saved()
+
   if @journal.size() - @compact_size < max(@compact_size / 2, @limits.min_growth) { return }
   latest = Record { position: @position, holding: :whole(filter.snapshot()), output: @output }
   @journal = on_disk(() => rewrite(@journal.path, @journal.mark, latest, @limits))
