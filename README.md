@@ -40,18 +40,82 @@ unmerged until their stamps catch up with it, or you restart the filter.
 
 Takedowns apart, the input has to be a true history of the catalog, though it may start anywhere.
 The filter keeps no catalog, so it only notices a contradiction, such as an edit after a deletion,
-among what it holds. **Don't repeat a line.** A repeated creation can cancel a real deletion, and the
-item then stays in the index.
+among what it holds. **Don't repeat a line that has no number.** A repeated creation can cancel a real
+deletion, and the item then stays in the index.
+
+### Numbered lines
+Any line may have `seq`, a whole number from 0 to 99999999999999. The first may be any of those, and
+each later one is compared with the last that was accepted:
+- If it's one higher, the line is handled as usual.
+- If it's the same or lower, the line is a repeat and is skipped, even if it's a takedown.
+- Otherwise there's a gap. That's a bad line, with a message such as "expected seq 42, but got 43".
+
+Neither a repeat nor a gap moves the clock. A malformed line is refused whatever its `seq`, and no
+refused line uses up its number. Line numbers in messages count repeats too.
 
 ## Stopping
-It exits with 0 at the end of the input, 1 at a malformed or contradictory line, and 2 for a wrong
-option or unreadable input. In each case, and on SIGINT, SIGTERM or SIGHUP, it first sends all that
-it holds. So that you can resume, it names a bad line, and after a signal or a failed read it says
-"stopped after line 2", with the last whole line's number. Send again all that follows that line. If
-a read fails before the first whole line, it only gives the reason.
+It exits with 0 at the end of the input, 1 at a gap or a malformed or contradictory line, and 2 for a
+wrong option or unreadable input. In each case, and on SIGINT, SIGTERM or SIGHUP, it first sends all
+that it holds. So that you can resume, it names a bad line, and after a signal or a failed read it
+says "stopped after line 2", with the last whole line's number. Send again all that follows that
+line. If a read fails before the first whole line, it only gives the reason.
 
 If it can't write its output, it stops reading and exits with 101, or 141 for a closed pipe. What it
 held is then lost, so it names no line. The same goes if it's killed outright, as by a second Ctrl-C.
+To lose nothing in those cases, use `--state`.
+
+## Surviving a kill
+`--state DIR` keeps what the next run needs in that folder, which is made if it's missing.
+- Every change then needs a `seq`, though a tick doesn't. The last one accepted carries over between
+  runs. The clock starts afresh, and the window may differ.
+- Each output line begins with a `seq` of its own, counting from 1 across runs.
+- Whenever the filter waits for input, all that it has accepted is saved.
+- After a kill or lost output, the next run first sends whatever may not have been written, and then
+  all that was held, as a clean stop would have. It doesn't wait for input to do so.
+
+Two more options need `--state`, and can't be combined:
+- `--position` prints the last saved input `seq`, or `none`. It reads no input, changes nothing, and
+  works while a filter is running there.
+- `--resend-after N` starts the output at number N+1, with each old line exactly as it was, and then
+  goes on as usual. At least the last 100,000 lines written are kept.
+
+The filter says why and exits with 2, having sent and changed nothing, if the folder is unusable,
+damaged or in use, if N is above the last number given out, or if line N+1 is no longer kept. If
+saving fails later, it stops with 2 and names no line, and the next run recovers as after a kill.
+
+### A recovery from start to end
+This run gets seven lines, and is killed while it still holds the sales of coffee:
+
+    $ (head -n 7 examples/numbered.jsonl; sleep 2) | timeout -s KILL 1 tmp/main --state tmp/kept
+    {"seq":1,"at":600,"op":"create","shop":"ani","product":"batik","fields":{"name":"Batik"}}
+    {"seq":2,"at":600,"op":"create","shop":"ani","product":"batik","variant":"xl","stock":1}
+    {"seq":3,"at":600,"op":"update","shop":"ani","product":"batik","variant":"xl","by":-1,"stock":0}
+
+Ask how far it got, and send again all that follows. Starting earlier does no harm.
+
+    $ tmp/main --state tmp/kept --position
+    7
+    $ tail -n +8 examples/numbered.jsonl | tmp/main --state tmp/kept
+    {"seq":4,"at":600,"op":"update","shop":"ani","product":"kopi","fields":{"price":39000},"by":-7,"stock":93}
+
+Some lines may come twice, so **have the index drop the numbers that it has already seen.** It should
+also drop a killed run's last line if that has no newline, since it will come again whole. In a pipe
+on Linux, only a line of over 4,096 bytes can be cut like that.
+
+If the index's loader died too, and only got as far as number 2, ask for the rest:
+
+    $ tmp/main --state tmp/kept --resend-after 2 < /dev/null
+    {"seq":3,"at":600,"op":"update","shop":"ani","product":"batik","variant":"xl","by":-1,"stock":0}
+    {"seq":4,"at":600,"op":"update","shop":"ani","product":"kopi","fields":{"price":39000},"by":-7,"stock":93}
+
+### Power cuts and disk space
+**The state survives a power cut,** as long as the disk keeps what it has synced. Each line is synced
+before it's printed. Afterwards, ask for the position afresh, and use `--resend-after` with the last
+number that the index kept, since lines that were written may have been lost on their way.
+
+The folder has one file, `journal`, with the kept lines and what's held. It's rewritten at each start
+and whenever it has grown by half, so leave room for a second copy. With lines of about 110 bytes, it
+stays under 20 MB, unless very many items are held. Removing it starts the numbers from 1 again.
 
 ## What's proved and what's tested
 These are proved for any number of items and changes, any window and any starting catalog, as long
@@ -74,14 +138,31 @@ already gone. The claims are in [src/filter.stet](src/filter.stet), and
 
 These are proved of the command, in [src/main.stet](src/main.stet):
 - Each line that's read is handled once, in order, and none is read after a bad one.
+- A repeat is skipped and a gap is refused, and neither changes what's held, what goes out or the
+  clock. No refused line uses up its number.
 - No line takes the clock past fourteen nines, and a malformed one changes nothing, not even the
   clock.
-- Each change that the filter gives out is printed once, in order, before the next line is handled.
-- However the reading ends, all that's held is printed. That leaves out a panic and being killed.
-- A run ends by checking that its output was written, and counts as a loss if any such check failed.
-  No line is read after one has.
+- Without `--state`, each change that the filter gives out is printed once, in order, before the next
+  line is handled. However the reading ends, all that's held is printed. That leaves out a panic and
+  being killed.
+- All that's printed is then checked to have been written, and a run counts as a loss if any such
+  check failed. No line is read after one has.
 - A run that stops at a bad line, a signal or a failed read has the number of the last line that it
   handled.
+
+With `--state`, these steps are proved:
+- Each change that's added to the output gets the next number.
+- Before a read that could wait, any line that was accepted has been followed by a save. A save only
+  succeeds if its record was added to the journal and synced.
+- New lines are printed only once they're saved, in order, and marked as written only once they are.
+- A snapshot has just what was held, with the clock, and restoring it brings that back.
+- `--position` can't read the input or write to a file.
+
+**That those steps add up to a recovery is only tested.** That covers the index ending with the feed's
+catalog, no number being skipped or reused across runs, what a record holds, resending, the lock,
+noticing damage and the folder's size. [src/crashes.tests](src/crashes.tests) simulates kills, power
+cuts and disk faults in runs and in recoveries, and [test/kills.py](test/kills.py) kills the built
+program 30 times in a flash sale. No real power cut has been tried.
 
 The proofs start from the changes that were parsed, and end with those that are formatted. So these
 are only tested:
@@ -102,4 +183,6 @@ slow model of the filter. Some histories go through the whole command, and end i
 signal, a failed read, a closed pipe or a full disk.
 
 In one trial, it took 550,000 changes a second to 5,000 busy items, in 13 MB. With 450,000 items
-held at once, it took 75,000 a second, in 300 MB.
+held at once, it took 75,000 a second, in 300 MB. On a faster machine, whose disk syncs in 0.2 ms,
+`--state` took those two loads at 570,000 a second in 13 MB, and 80,000 a second in 560 MB. It syncs
+once for each read of up to 64 KB, so on a slow disk that sets the pace.
