@@ -337,10 +337,8 @@ fn print_position(folder: Path) -> u8 {
   0
 }
 
+// Tests call this with small limits.
 pub fn main_with(limits: Limits) -> u8 {
-  // Ending by a signal without a word would look like being killed, with changes lost.
-  claim before Signals.exit_with_signal(_) { io.report called }
-
   options = cli.read<Options>("coalesce") catch e { return cli.report(e) }
   if options.position and options.state is some(folder) { return print_position(folder.path()) }
 
@@ -357,4 +355,9 @@ pub fn main_with(limits: Limits) -> u8 {
   exit_code
 }
 
-fn main() -> u8 { main_with(Limits {}) }
+fn main() -> u8 {
+  // Ending by a signal without a word would look like being killed, with changes lost.
+  claim before Signals.exit_with_signal(_) { io.report called }
+
+  main_with(Limits {})
+}
