@@ -109,13 +109,13 @@ If the index's loader died too, and only got as far as number 2, ask for the res
     {"seq":4,"at":600,"op":"update","shop":"ani","product":"kopi","fields":{"price":39000},"by":-7,"stock":93}
 
 ### Power cuts and disk space
-**The state survives a power cut,** as long as the disk keeps what it has synced. Each line is synced
+**The state survives a power cut,** as long as the disk keeps what it has synced. Output is synced
 before it's printed. Afterwards, ask for the position afresh, and use `--resend-after` with the last
 number that the index kept, since lines that were written may have been lost on their way.
 
 The folder has one file, `journal`, with the kept lines and what's held. It's rewritten at each start
 and whenever it has grown by half, so leave room for a second copy. With lines of about 110 bytes, it
-stays under 20 MB, unless very many items are held. Removing it starts the numbers from 1 again.
+takes about 20 MB, unless very many items are held. Removing it starts the numbers from 1 again.
 
 ## What's proved and what's tested
 These are proved for any number of items and changes, any window and any starting catalog, as long
@@ -184,5 +184,5 @@ signal, a failed read, a closed pipe or a full disk.
 
 In one trial, it took 550,000 changes a second to 5,000 busy items, in 13 MB. With 450,000 items
 held at once, it took 75,000 a second, in 300 MB. On a faster machine, whose disk syncs in 0.2 ms,
-`--state` took those two loads at 570,000 a second in 13 MB, and 80,000 a second in 560 MB. It syncs
+`--state` took those two loads at 570,000 a second in 13 MB, and 80,000 a second in 570 MB. It syncs
 once for each read of up to 64 KB, so on a slow disk that sets the pace.
