@@ -10,7 +10,7 @@ None.
 3. No change waits beyond the window, measured by the stream's own clock.
 4. Sellouts and takedowns go out at once, after the earlier changes that they depend on.
 5. A burst of changes to one item goes out as its net effect, and something created and deleted
-   within the window vanishes altogether.
+   within the window vanishes altogether. With `--quiet`, a pause that long ends a burst of updates.
 6. Nothing that's held is lost when the input ends or turns out to be bad, or when the filter is
    asked to stop. If saving fails, it's the next run that sends it.
 7. If output is lost, the filter stops reading, and doesn't name a line to resume from.
@@ -26,11 +26,18 @@ None.
     index then ends with the feed's catalog, and never gets an item without its parent.
 13. No output number is ever skipped, or given to two different lines.
 14. With `--state`, all that the filter has accepted is saved whenever it waits for input.
+15. With `--quiet`, once an item has been quiet for that long, none of its updates is still held,
+    unless it's part of a held creation.
 
 ## Other rules
 - The window runs from an item's first held change, and later ones don't extend it. A change made at
   `t` goes out when the clock reaches `t` + window, before a line with that time is handled.
-- Changes go out in the order of their times, and then of their arrival, unless they're pulled along.
+- `--quiet` only ever brings an update forward. By rule 3, an item that never goes quiet is still sent
+  when its window ends, so a quiet time of a window or more changes nothing.
+- Changes go out as they fall due, unless they're pulled along. Those due in the same millisecond, and
+  all that's held at a stop, go by their first change's stamp, and then its arrival.
+- The quiet time runs from the highest stamp among an item's held updates, even those that cancel out
+  or set nothing. Updates that have already gone out, such as a sellout, don't count.
 - A line that's stamped before the clock is accepted, and its window runs from its own stamp. So
   after a wrong stamp that's far ahead but within the limit, changes pass unmerged, with that stamp,
   and aren't stuck.
@@ -44,17 +51,18 @@ None.
 - A takedown leaves a held deletion of its shop or product to wait, unless a creation pulls it along.
 - A creation that has been pulled along can no longer vanish.
 - A deletion or a takedown drops the held edits of its item, and all that's held below it. A deletion
-  then goes out when the earliest of those was due.
+  then goes out a window after the earliest of those, even with `--quiet`.
 - An item that's deleted and created again goes out as both, so that its old fields and variants go.
 - Adjustments that cancel out send nothing. A field that's set back to its old value is still sent.
 - A field's value is replaced whole, and null is passed on like any other value.
 - Blank lines are skipped. An unknown member, or a null outside `fields`, makes a line malformed.
-- The window is rounded down to whole milliseconds, and with `0s` nothing is held.
+- The window is rounded down to whole milliseconds, and with `0s` nothing is held. The quiet time is
+  rounded the same way.
 - A numbered tick uses up its number, and a repeated one is skipped like any other repeat.
 - A contradictory line moves the clock, though it doesn't use up its number.
 - Held changes have no output numbers yet, so `--resend-after` can't name them.
 - `--resend-after N` takes the index's word that it has just the lines up to N. If that run is killed,
   the next one sends the rest without being asked.
 - A refused `--resend-after` doesn't make a missing folder. With 0, it's fine on a new one.
-- `--position` refuses a damaged folder as a run does, and ignores FILE and `--window`.
+- `--position` refuses a damaged folder as a run does, and ignores FILE, `--window` and `--quiet`.
 - A folder with no file named `journal` counts as new, and other files in it are left alone.
