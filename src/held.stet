@@ -10,8 +10,9 @@ pub Stamp is Ordered
 
 pub type Contents = created(Listing) | updated(Update)
 
-// `since` is the stamp of the earliest change that was merged into it.
-pub data Write { since: Stamp, contents: Contents }
+// `since` is the stamp of the earliest change that was merged into it, and `latest` is the highest
+// time. Only a quiet time reads `latest`, so a run that was saved before there was one can lack it.
+pub data Write { since: Stamp, contents: Contents, latest: Time = 0 }
 
 // If there are both, the deletion came first. They keep separate stamps so that an item that's
 // listed again gets a whole window of its own, in which it may still vanish.
@@ -103,7 +104,7 @@ fn Held.create(edit self, stamp: Stamp, take listing: Listing) {
   claim adds_up(old self, :create(old listing), self)
   claim @write?.since == stamp and @deletion == old @deletion
 
-  @write = Write { since: stamp, contents: :created(listing) }
+  @write = Write { since: stamp, contents: :created(listing), latest: stamp.at }
 }
 
 fn Held.update(edit self, stamp: Stamp, take update: Update) {
@@ -113,11 +114,12 @@ fn Held.update(edit self, stamp: Stamp, take update: Update) {
   claim @write?.since == min(stamp, (old @write)?.since else stamp) and @deletion == old @deletion
 
   edit write = @write else {
-    @write = Write { since: stamp, contents: :updated(update) }
+    @write = Write { since: stamp, contents: :updated(update), latest: stamp.at }
     return
   }
 
   write.since = min(write.since, stamp)
+  write.latest = max(write.latest, stamp.at)
   match edit write.contents {
     :created(listing) => listing.absorb(update)
     :updated(earlier) => earlier.absorb(update)

@@ -48,3 +48,9 @@ test "adjustments that cancel out send nothing" {
   held.update(stamp(2), moved(7, 9))
   expect held.into_actions().is_empty()
 }
+
+test "merged updates keep their lowest and their highest stamp, in whatever order they come" {
+  var held = Held()
+  for at in each([3, 5, 8], [8, 5, 3], [5, 8, 3], [3, 8, 5]) { held.update(stamp(at), moved(9, 9)) }
+  expect held.earliest() == stamp(3) and held.write?.latest == 8
+}

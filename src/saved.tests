@@ -1,3 +1,5 @@
+import codec
+
 fn accepted(input: [Str]) -> Holding { :accepted(input.map(line => copy line.bytes)) }
 
 fn replay_of(records: [Record]) -> Replay {
@@ -52,4 +54,22 @@ test "records that skip or repeat a number, or have a bad line, are damaged" {
     Record { ..first, output: Output { after: each(4, 6) } },
   ]) fails Damaged {}
   expect replay_of([Record { ..first, holding: accepted(["bad"]) }]) fails Damaged {}
+}
+
+test "a snapshot that was saved before there was a quiet time still has its window" {
+  encoded = codec.from_hex(
+    "83ad36516a45dd82a766d8c70460c12f7284af16f91a0fa095b718640a62614161827a21898f"
+      + "82ab1ced8282ad42ca9b0a00c1b635823c63f9ac62446f70656ec132e14474727565e0e00101"
+  ) else panic("it's hex")
+
+  // It has a window of 100, and holds an update from time 10 that opens the shop.
+  first = bytes.try_decode<Record>(encoded) else panic("an old record has to open")
+  next = Record {
+    position: 2,
+    holding: accepted([`{"seq":2,"at":109,"op":"update","shop":"a","fields":{"name":"Ani"}}`]),
+    output: Output { after: 4 },
+  }
+
+  expect replay_of([first, next]).restart(7).output.lines
+    == [`{"seq":5,"at":109,"op":"update","shop":"a","fields":{"open":true,"name":"Ani"}}`]
 }
