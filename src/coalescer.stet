@@ -4,14 +4,20 @@ part proofs/coalescer
 
 import sorted { SortedMap }
 import ./change { Action, Change, Item, Time, is_within, parents }
-import ./held { Held, Stamp, is_creation, is_restamped }
+import ./held { Held, Stamp, Write, is_creation, is_restamped }
 import ./meaning { Branch, Level, State, View, count_within, is_at_or_below, is_below }
 
-// A reminder to look at an item one window after `since`. It stays in the heap if its change goes
-// out early or vanishes, and then finds nothing to send.
-data Timer { since: Stamp, item: Item }
+// A time plus a wait, which may be too large for a Time.
+type Deadline = u64
 
-fn is_sooner(a: Timer, b: Timer) -> Bool { a.since < b.since }
+fn deadline(start: Time, wait: Time) -> Deadline { u64(start) + u64(wait) }
+
+// A reminder to look at what an item has held from `since`. It's set again if that turns out to be
+// due later, so a burst needs only one. It stays in the heap if its change goes out early or
+// vanishes, and then finds nothing to send.
+data Timer { due: Deadline, since: Stamp, item: Item }
+
+fn is_sooner(a: Timer, b: Timer) -> Bool { (a.due, a.since) < (b.due, b.since) }
 
 // The ways that a change can contradict those that are held. Merging it would corrupt the catalog.
 pub table Conflict | message: Str {
@@ -23,6 +29,7 @@ pub table Conflict | message: Str {
 
 pub type Coalescer {
   pub readonly window: Time,
+  pub readonly quiet: Time?,  // How long an update waits for the next, if not for its whole window.
   pub readonly clock: Time = 0,  // The latest time that the stream has shown.
   arrivals: Int = 0,
   held: SortedMap<Item, Held> = SortedMap.new(),  // Sorted, so what's below an item follows it.
@@ -37,7 +44,11 @@ pub type Coalescer {
   }
 
 spec fn has_timer(timers: [Timer], item: Item, stamp: Stamp?) -> Bool {
-  if stamp is some(since) { timers.has(Timer { since, item }) } else { true }
+  if stamp is some(since) {
+    timers.any(timer => timer.since == since and timer.item == item)
+  } else {
+    true
+  }
 }
 
 pub spec fn is_sellout_or_takedown(action: Action) -> Bool {
@@ -115,15 +126,22 @@ pub spec fn Coalescer.accounts_for(self, run: Run, out: [Change]) -> Bool {
   bridges(pending(@held, run.view), run.index.after_all(out, run.view), run)
 }
 
-pub fn Coalescer.new(window: Time) -> Coalescer { Coalescer { window } }
+pub fn Coalescer.new(window: Time, quiet: Time? = none) -> Coalescer { Coalescer { window, quiet } }
 
 pub fn Coalescer.holds_nothing(self) -> Bool { @held.is_empty() }
 
 // All that it takes to bring a coalescer back in a later run.
-pub data Snapshot { window: Time, clock: Time, arrivals: Int, held: Map<Item, Held> }
+pub data Snapshot {
+  window: Time,
+  clock: Time,
+  arrivals: Int,
+  held: Map<Item, Held>,
+  quiet: Time? = none,
+}
 
 spec fn Coalescer.matches(self, snapshot: Snapshot) -> Bool {
-  (@window, @clock, @arrivals) == (snapshot.window, snapshot.clock, snapshot.arrivals)
+  (@window, @quiet, @clock, @arrivals)
+      == (snapshot.window, snapshot.quiet, snapshot.clock, snapshot.arrivals)
     and every item: Item { identical(@held.get(item), snapshot.held.get(item)) }
 }
 
@@ -135,7 +153,7 @@ pub fn Coalescer.snapshot(self) -> Snapshot {
     held[item] = @held.get(item) else panic("it's one of the keys")
   }
 
-  Snapshot { window: @window, clock: @clock, arrivals: @arrivals, held }
+  Snapshot { window: @window, quiet: @quiet, clock: @clock, arrivals: @arrivals, held }
 }
 
 // Only the timers that have something to send are set again.
@@ -144,6 +162,7 @@ pub fn Coalescer.restore(snapshot: Snapshot) -> Coalescer {
 
   var restored = Coalescer {
     window: snapshot.window,
+    quiet: snapshot.quiet,
     clock: snapshot.clock,
     arrivals: snapshot.arrivals,
   }
@@ -157,8 +176,14 @@ fn Coalescer.put_back(edit self, item: Item, held: Held) {
   claim held.is_empty() or identical(@held.get(item), some(held))
 
   if held.is_empty() { return }
-  if held.deletion is some(since) { @timers.push(Timer { since, item }, is_sooner) }
-  if held.write?.since is some(since) { @timers.push(Timer { since, item }, is_sooner) }
+  if held.deletion is some(since) {
+    @timers.push(Timer { due: deadline(since.at, @window), since, item }, is_sooner)
+  }
+
+  if held.write is some(write) {
+    @timers.push(Timer { due: @due(write), since: write.since, item }, is_sooner)
+  }
+
   _ = @held.put(item, held)
 }
 
@@ -196,7 +221,7 @@ pub fn Coalescer.accept(edit self, take change: Change, edit out: List<Change>) 
   @hold(item, action, Stamp { at, arrival: @arrivals })
   @arrivals += 1
 
-  // The change is due already if the window is 0, or if it arrived a whole window late.
+  // The change is due already if its wait is 0, or if it arrived that much late.
   @advance(at, edit out)
 }
 
@@ -207,8 +232,8 @@ pub fn Coalescer.advance(edit self, now: Time, edit out: List<Change>) {
   claim sends_nothing_early(old self, old out, none, self, out)
 
   target = max(@clock, now)
-  while @timers.peek() is some(next) and next.since.at <= target - @window {
-    @clock = max(@clock, next.since.at + @window)
+  while @timers.peek() is some(next) and next.due <= u64(target) {
+    @clock = max(@clock, Int(next.due))
     @fire_next_timer(edit out)
   }
 
@@ -220,7 +245,26 @@ pub fn Coalescer.flush(edit self, edit out: List<Change>) {
   claim every item: Item { not @held.has(item) }
   claim loses_nothing(old self, old out, self, out)
 
+  if @quiet is not none { @drop_quiet_time() }
   while not @timers.is_empty() { @fire_next_timer(edit out) }
+}
+
+// Gives all that's held a whole window, so that it's due in the order of its stamps.
+fn Coalescer.drop_quiet_time(edit self) {
+  var timers = replace(edit @timers, Heap()).into_list()
+  for edit timer in timers { timer.due = deadline(timer.since.at, @window) }
+  @timers = Heap.of(timers, is_sooner)
+  @quiet = none
+}
+
+// An update is due once its item has gone quiet. If it never does, the window still ends the wait.
+fn Coalescer.due(self, write: Write) -> Deadline {
+  window_end = deadline(write.since.at, @window)
+  quiet = @quiet else return window_end
+  match write.contents {
+    :created(_) => window_end
+    :updated(_) => min(window_end, deadline(write.latest, quiet))
+  }
 }
 
 // There's no copy of the catalog here, so this only finds what the held changes rule out.
@@ -321,7 +365,8 @@ fn Coalescer.merge(edit self, item: Item, take action: Action, since: Stamp) {
   prove has_timer(@timers.items(), item, @held.get(item)?.write?.since)
   if add_change(edit @held, item, action, since) {
     spec before = @timers.items()
-    @timers.push(Timer { since, item }, is_sooner)
+    shortest_wait = min(@window, @quiet else @window)
+    @timers.push(Timer { due: deadline(since.at, shortest_wait), since, item }, is_sooner)
     prove every timer in before { @timers.items().has(timer) }
   }
 }
@@ -399,22 +444,31 @@ fn Coalescer.fire_next_timer(edit self, edit out: List<Change>) {
     sends_only_up_to(next.since.at, old self, old out, self, out)
   }
 
-  timer = @timers.peek() else return
-  @send_due(timer, edit out)
-  _ = @timers.pop(is_sooner)
+  timer = copy @timers.peek() else return
+  match @send_due(timer, edit out) {
+    some(due) => @timers.replace_first(Timer { ..timer, due }, is_sooner)
+    none => @timers.pop(is_sooner)
+  }
 }
 
-fn Coalescer.send_due(edit self, timer: Timer, edit out: List<Change>) {
+// Sends what the timer was set for, if that's still held. If it's due later, returns when instead.
+fn Coalescer.send_due(edit self, timer: Timer, edit out: List<Change>) -> Deadline? {
   claim loses_nothing(old self, old out, self, out)
   claim sends_only_up_to(timer.since.at, old self, old out, self, out)
 
-  held = @held.get(timer.item) else return
-  if held.write is some(write) and write.since <= timer.since {
+  held = try @held.get(timer.item)
+  if held.write is some(write) and write.since == timer.since {
+    due = @due(write)
+    if due > timer.due { return due }
     @send_new_parents(timer.item, edit out)
     @send_held(timer.item, edit out)
-  } else if held.deletion is some(since) and since <= timer.since {
+  } else if held.deletion == timer.since {
+    due = deadline(timer.since.at, @window)
+    if due > timer.due { return due }
     @send_deletion(timer.item, edit out)
   }
+
+  none
 }
 
 // Sends the item's deletion, and leaves any creation that follows it to wait.

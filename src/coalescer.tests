@@ -17,8 +17,8 @@ fn priced(price: Int) -> Action {
 }
 
 // All that goes out by time 1000, with a window of 10.
-fn output_of(changes: [Change]) -> List<Change> {
-  var coalescer = Coalescer(10), out = List<Change>()
+fn output_of(changes: [Change], quiet: Time? = none) -> List<Change> {
+  var coalescer = Coalescer(10, quiet), out = List<Change>()
   for change in changes { coalescer.accept(change, edit out) }
   coalescer.advance(1000, edit out)
   out
@@ -150,4 +150,43 @@ test "a change that contradicts what's held is refused" {
   expect output_of([on(0, "s/p/v", created()), on(1, "s/p", created())]) fails :exists
   expect output_of([on(0, "s/p", created(5)), on(1, "s/p", moved(4, 0))]) fails :wrong_stock
   expect output_of([on(0, "s/p", moved(9, 5)), on(1, "s/p", moved(4, 3))]) fails :wrong_stock
+}
+
+test "an item that never goes quiet is still sent when its window ends" {
+  edits = [0, 2, 4, 6, 8, 10, 12].map(at => on(at, "s/p", priced(at)))
+  expect output_of(edits, quiet: 3) == [on(10, "s/p", priced(8)), on(15, "s/p", priced(12))]
+}
+
+test "a late update doesn't shorten the quiet time, but does win a tie" {
+  edits = [on(5, "a", priced(1)), on(5, "b", priced(2)), on(1, "b", priced(3))]
+  expect output_of(edits, quiet: 3) == [on(8, "b", priced(3)), on(8, "a", priced(1))]
+}
+
+test "an update that follows a sellout gets a whole quiet time" {
+  changes = [on(0, "s/p", moved(2, 1)), on(1, "s/p", moved(1, 0)), on(2, "s/p", priced(1))]
+  expect output_of(changes, quiet: 3).last() == on(5, "s/p", priced(1))
+}
+
+test "what's held at the end leaves by its first stamp, and not by when it's due" {
+  var coalescer = Coalescer(each(10, Int.max_value()), each(4, Int.max_value()))
+  var out = List<Change>()
+  for change in [
+    on(0, "a", created()),
+    on(1, "b", priced(1)),
+    on(2, "c", priced(2)),
+    on(3, "b", priced(3)),
+  ] {
+    coalescer.accept(change, edit out)
+  }
+
+  coalescer.flush(edit out)
+  expect out == [on(3, "a", created()), on(3, "b", priced(3)), on(3, "c", priced(2))]
+}
+
+test "timers don't pile up in a long window, whether an item has one burst or many" {
+  var coalescer = Coalescer(100_000, each(0, 1, 500)), out = List<Change>()
+  for at in 0..2000 {
+    coalescer.accept(on(at, "s/p", priced(at)), edit out)
+    expect coalescer.timers.size <= 1
+  }
 }

@@ -8,13 +8,14 @@ data Waiting { change: Change, turn: (Time, Int) }
 
 pub type Model {
   window: Time,
+  quiet: Time?,
   clock: Time = 0,
   arrivals: Int = 0,
   waiting: List<Waiting> = [],
   pub readonly out: List<Change> = [],
 }
 
-pub fn Model.new(window: Time) -> Model { Model { window } }
+pub fn Model.new(window: Time, quiet: Time? = none) -> Model { Model { window, quiet } }
 
 // Returns false if the change is refused.
 pub fn Model.accept(edit self, change: Change) -> Bool {
@@ -57,8 +58,8 @@ pub fn Model.accept(edit self, change: Change) -> Bool {
 }
 
 pub fn Model.advance(edit self, now: Time) {
-  while @waiting.find_min_by(entry => entry.turn) is some(next) {
-    due = @waiting[next].turn.0 + @window
+  while @waiting.find_min_by(entry => (@due(entry), entry.turn)) is some(next) {
+    due = @due(@waiting[next])
     if due > max(@clock, now) { break }
     @clock = max(@clock, due)
     @send_next(next)
@@ -69,6 +70,20 @@ pub fn Model.advance(edit self, now: Time) {
 
 pub fn Model.flush(edit self) {
   while @waiting.find_min_by(entry => entry.turn) is some(next) { @send_next(next) }
+}
+
+fn Model.due(self, entry: Waiting) -> Int {
+  item = entry.change.item
+  limit = entry.turn.0 + @window
+  quiet = @quiet else return limit
+  if entry.change.action is not :update(_) or @is_new(item) { return limit }
+
+  var highest = entry.change.at
+  for other in @waiting {
+    if other.change.item == item { highest = max(highest, other.change.at) }
+  }
+
+  min(limit, highest + quiet)
 }
 
 fn Model.is_new(self, item: Item) -> Bool {

@@ -28,9 +28,9 @@ fn is_fresh(index: Catalog, item: Item, past: [Catalog], changes: [Change], cuto
 }
 
 // Rules 1 to 4, 6 and 8. `Catalog.apply` fails if an item comes without its parent.
-fn check_rules(history: History, window: Time) {
-  var coalescer = Coalescer(window), index = history.start, past: List<Catalog> = [history.start]
-  var clock = 0
+fn check_rules(history: History, window: Time, quiet: Time? = none) {
+  var coalescer = Coalescer(window, quiet), index = history.start
+  var past: List<Catalog> = [history.start], clock = 0
   for n, change in history.changes {
     var catalog = past[n], out = List<Change>()
     catalog.apply(change)
@@ -67,8 +67,8 @@ fn check_rules(history: History, window: Time) {
 
 // Rule 5, on vanishing. A creation whose item is gone again reaches the index only if something at
 // or below that item was urgent or fell due while it lived.
-fn check_vanishing(history: History, window: Time) {
-  var coalescer = Coalescer(window), out = List<Change>()
+fn check_vanishing(history: History, window: Time, quiet: Time? = none) {
+  var coalescer = Coalescer(window, quiet), out = List<Change>()
   for change in history.changes { coalescer.accept(change, edit out) }
   coalescer.flush(edit out)
 
@@ -168,8 +168,8 @@ fn calmed(step: Step) -> Step {
 }
 
 // Each change is refused or not, and each line goes out, just as the model has it.
-fn check_against_model(changes: [Change], window: Time) {
-  var coalescer = Coalescer(window), out = List<Change>(), model = Model(window)
+fn check_against_model(changes: [Change], window: Time, quiet: Time? = none) {
+  var coalescer = Coalescer(window, quiet), out = List<Change>(), model = Model(window, quiet)
   for change in changes {
     var is_accepted = true
     coalescer.accept(change, edit out) catch _ { is_accepted = false }
@@ -199,6 +199,59 @@ test "long and busy histories keep the rules" {
   for _ in 0..60 { check_all(histories.busy_steps(edit rng, 80), window) }
 }
 
+// Rule 15. Once an item has been quiet, the index shows it as the catalog has it, unless it was
+// created less than a window ago.
+fn check_quiet_items(history: History, window: Time, quiet: Time) {
+  var coalescer = Coalescer(window, quiet), catalog = copy history.start, index = copy history.start
+  var clock = 0
+  for n, change in history.changes {
+    var out = List<Change>()
+    coalescer.accept(change, edit out)
+    catalog.apply(change)
+    for sent in out { index.apply(sent) }
+    clock = max(clock, change.at)
+
+    for item, listing in catalog.listings {
+      may_wait = history.changes[..n + 1].any(earlier => {
+        earlier.item == item and match earlier.action {
+          :create(_) => clock < earlier.at + window
+          :update(_) => clock < earlier.at + quiet
+          :delete | :takedown => false
+        }
+      })
+
+      expect may_wait or index.listings.get(item) == listing
+    }
+  }
+}
+
+fn check_all_with_quiet(steps: [Step], window: Time, quiet: Time) {
+  history = history_of(steps)
+  check_rules(history, window, quiet)
+  check_vanishing(history, window, quiet)
+  check_quiet_items(history, window, quiet)
+  check_against_model(history.changes, window, quiet)
+}
+
+test "every history keeps the rules with a quiet time" (steps: List<Step>, window: u8, quiet: u8) {
+  check_all_with_quiet(steps, window, quiet)
+}
+
+// Without removals, items last long enough for their updates to come in bursts.
+fn without_removal(step: Step) -> Step {
+  if step.move is :delete | :takedown { Step { ..step, move: :restock } } else { step }
+}
+
+test "long and busy histories keep the rules with a quiet time" {
+  (window, quiet) = each((0, 2), (8, 0), (8, 3), (8, 8), (8, 20), (25, 1), (25, 7), (1000, 5))
+  var rng = random.new(4)
+  for _ in 0..30 {
+    steps = histories.busy_steps(edit rng, 80)
+    check_all_with_quiet(steps, window, quiet)
+    check_all_with_quiet(steps.map(without_removal), window, quiet)
+  }
+}
+
 test "a history with lines lost or repeated is refused just where what's held rules it out" {
   window = each(0, 3, 8, 25, 1000)
   var rng = random.new(2)
@@ -209,6 +262,7 @@ test "a history with lines lost or repeated is refused just where what's held ru
     }
 
     check_against_model(changes, window)
+    check_against_model(changes, window, quiet: 4)
   }
 }
 
@@ -235,9 +289,10 @@ test "a history of many items with odd ids leaves the same catalog" {
 test "ticks change when output is written, but not what it says" (
   steps: List<Step>,
   window: Small,
+  quiet: Small?,
 ) {
-  var plain = Coalescer(window), plain_out = List<Change>()
-  var ticked = Coalescer(window), ticked_out = List<Change>()
+  var plain = Coalescer(window, quiet), plain_out = List<Change>()
+  var ticked = Coalescer(window, quiet), ticked_out = List<Change>()
   for change in history_of(steps).changes {
     plain.accept(change, edit plain_out)
     for now in max(change.at - 12, 0)..change.at { ticked.advance(now, edit ticked_out) }
@@ -249,9 +304,10 @@ test "ticks change when output is written, but not what it says" (
 
 test "a coalescer that's brought back from a snapshot at any point goes on as the model does" {
   window = each(3, 8, 25, 1000)
+  quiet: Time? = each(none, some(4))
   var rng = random.new(3)
   for _ in 0..60 {
-    var coalescer = Coalescer(window), out = List<Change>(), model = Model(window)
+    var coalescer = Coalescer(window, quiet), out = List<Change>(), model = Model(window, quiet)
     for change in history_of(histories.busy_steps(edit rng, 80)).changes {
       coalescer.accept(change, edit out)
       expect model.accept(change)
