@@ -51,11 +51,11 @@ spec fn Filter.holds_no_trace(self, start: Branch, view: View) -> Bool {
   }
 }
 
-pub fn Filter.new(window: Time) -> Filter {
+pub fn Filter.new(window: Time, quiet: Time?) -> Filter {
   claim result.accepted == [] and result.taken == []
   claim result.clock() == 0 and result.window() == window
 
-  Filter { coalescer: Coalescer(window) }
+  Filter { coalescer: Coalescer(window, quiet) }
 }
 
 // Fails with a Conflict, and then has only moved the clock.

@@ -1,4 +1,4 @@
-// coalesce [--window TIME] [--state DIR [--position | --resend-after N]] [FILE]
+// coalesce [--window TIME] [--quiet TIME] [--state DIR [--position | --resend-after N]] [FILE]
 must only panic explicitly
 
 import cli
@@ -12,13 +12,14 @@ import ./lines { Entry, Malformed }
 import ./sequence { Gap, Sequence }
 import ./store { Limits, Store, StoreError, saved_position }
 
-type Window = Duration where it >= 0s, "can't be negative"
+type Wait = Duration where it >= 0s, "can't be negative"
 type OutputNumber = Int where it >= 0, "can't be negative"
 
 // Merges bursts of listing changes into their net effect. Reads and writes JSON lines.
 data Options {
   file: cli.FileOrDash?,        // the changes, if they aren't on standard input
-  window: Window = 5s,          // the longest that a change may wait, by the stream's clock
+  window: Wait = 5s,            // the longest that a change may wait, by the stream's clock
+  quiet: Wait?,                 // send an item's updates sooner, once it has had none for this long
   state: cli.File?,             // a folder for what the next run needs, even after a kill
   position: Bool,               // print the last input seq that was saved, and stop
   resend_after: OutputNumber?,  // first send again all the output that follows this seq
@@ -30,6 +31,7 @@ data Options {
 Options is cli.Cli {
   file as "FILE",
   window as "-w --window TIME",
+  quiet as "--quiet TIME",
   state as "--state DIR",
   resend_after as "--resend-after N"
 }
@@ -111,7 +113,8 @@ fn deliver(edit store: Store?, filter: Filter) {
 fn recover(folder: Path, options: Options, limits: Limits) -> Store {
   claim (fails OutputLost(_)) == Stdout.flush returned :failed(_)
 
-  var store = Store.open(folder, options.window.ms(), options.resend_after, limits)
+  var store =
+    Store.open(folder, options.window.ms(), options.quiet?.ms(), options.resend_after, limits)
   store.each_unwritten(write_lines)
   store.mark_written()
   store
@@ -285,7 +288,7 @@ fn run(options: Options, limits: Limits) -> Outcome {
   claim (result is :output_lost(_)) == Stdout.flush returned :failed(_)
 
   {
-    var filter = Filter(options.window.ms()), store: Store? = none
+    var filter = Filter(options.window.ms(), options.quiet?.ms()), store: Store? = none
     if options.state is some(folder) { store = recover(folder.path(), options, limits) }
     outcome = pass_input(options.file, edit filter, edit store)
 

@@ -78,9 +78,9 @@ fn Replay.accept_again(edit self, line: [u8]) {
 }
 
 // A new run's first record. It gives out what was held, as a clean stop would have.
-pub fn Replay.restart(take self, window: Time) -> Record {
+pub fn Replay.restart(take self, window: Time, quiet: Time? = none) -> Record {
   var held = List<Change>(), output = Output { after: @given_out }
   @coalescer.flush(edit held)
   output.add(held)
-  Record { position: @position, holding: :whole(Coalescer(window).snapshot()), output }
+  Record { position: @position, holding: :whole(Coalescer(window, quiet).snapshot()), output }
 }

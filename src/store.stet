@@ -93,7 +93,13 @@ fn check_resend(replay: Replay, received: Mark?) {
 
 // Locks the folder, and gives numbers to all that the last run still held. `received` is the
 // last line that the index has, if we're told.
-pub fn Store.open(folder: Path, window: Time, received: Mark?, limits: Limits) -> Store {
+pub fn Store.open(
+  folder: Path,
+  window: Time,
+  quiet: Time?,
+  received: Mark?,
+  limits: Limits,
+) -> Store {
   on_disk(() => {
     // A refusal mustn't make the folder.
     if not io.exists(folder) { check_resend(Replay(), received) }
@@ -101,7 +107,7 @@ pub fn Store.open(folder: Path, window: Time, received: Mark?, limits: Limits) -
     lock = io.lock("{folder}/", 0s) catch io.Error { reason: :busy, .. } { fail StoreError.in_use }
     (replay, written) = load(folder)
     check_resend(replay, received)
-    first = replay.restart(window)
+    first = replay.restart(window, quiet)
     rewritten = rewrite(journal_in(folder), received else written, first, limits)
     Store {
       lock,

@@ -87,6 +87,44 @@ test "the numbers carry over from run to run, and the clock doesn't" with scenar
   })
 }
 
+test "--quiet works with --state, and may change between runs" with scenarios {
+  with_tool(() => {
+    var input = stream([
+      `{"seq":1,"at":0,"op":"update","shop":"ani","product":"kopi","by":-1,"stock":2}`,
+      `{"seq":2,"at":100,"op":"update","shop":"ani","product":"teh","by":-1,"stock":9}`,
+      `{"seq":3,"at":200,"op":"update","shop":"ani","product":"kopi","by":-2,"stock":0}`,
+      `{"seq":4,"at":300,"op":"update","shop":"ani","product":"teh","by":1,"stock":10}`,
+      `{"seq":5,"at":400,"op":"update","shop":"ani","product":"kopi","by":50,"stock":50}`,
+      `{"at":2000,"op":"tick"}`,
+    ])
+
+    var output = stream([
+      `{"seq":1,"at":200,"op":"update","shop":"ani","product":"kopi","by":-1,"stock":2}`,
+      `{"seq":2,"at":200,"op":"update","shop":"ani","product":"kopi","by":-2,"stock":0}`,
+      `{"seq":3,"at":900,"op":"update","shop":"ani","product":"kopi","by":50,"stock":50}`,
+    ])
+
+    expect run_command("--state calm --quiet 500ms", input) == CommandResult { stdout: output }
+
+    input = stream([
+      `{"seq":5,"at":400,"op":"update","shop":"ani","product":"kopi","by":50,"stock":50}`,
+      `{"seq":6,"at":3000,"op":"create","shop":"ani","product":"tas","stock":4}`,
+      `{"seq":7,"at":3100,"op":"update","shop":"ani","product":"kopi","by":-1,"stock":49}`,
+      `{"seq":8,"at":3100,"op":"update","shop":"ani","product":"kopi","by":-1,"stock":48}`,
+      `{"seq":9,"at":3200,"op":"update","shop":"ani","product":"tas","by":-1,"stock":3}`,
+      `{"at":9000,"op":"tick"}`,
+    ])
+
+    output = stream([
+      `{"seq":4,"at":3100,"op":"update","shop":"ani","product":"kopi","by":-1,"stock":49}`,
+      `{"seq":5,"at":3100,"op":"update","shop":"ani","product":"kopi","by":-1,"stock":48}`,
+      `{"seq":6,"at":8000,"op":"create","shop":"ani","product":"tas","stock":3}`,
+    ])
+
+    expect run_command("--state calm --quiet 0s", input) == CommandResult { stdout: output }
+  })
+}
+
 fn line(seq: Int, at: Int, op: Str, shop: Str) -> Text {
   "\{\"seq\":{seq},\"at\":{at},\"op\":\"{op}\",\"shop\":\"{shop}\"}\n"
 }
