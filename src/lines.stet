@@ -35,14 +35,14 @@ Line is Json {
 
 // An unknown member is refused, since it couldn't be merged and would otherwise be lost.
 pub fn parse(text: [u8]) -> Entry {
-  line = json.decode_strict<Line>(text) catch e {
+  var line = json.decode_strict<Line>(text) catch e {
     fail if has_wild_stamp(text) { wild_stamp() } else { malformed_json(e) }
   }
 
   if line.at > max_at { fail wild_stamp() }
   action: Action = match line.op {
-    :create => :create(listing_of(line))
-    :update => :update(update_of(line))
+    :create => :create(listing_of(edit line))
+    :update => :update(update_of(edit line))
     :delete => :delete
     :takedown => :takedown
     :tick => {
@@ -58,7 +58,7 @@ pub fn parse(text: [u8]) -> Entry {
     fail Malformed { reason: `only a create or an update has "fields", "by" or "stock"` }
   }
 
-  item = item_of(line)
+  item = item_of(edit line)
   if item.size == 1 and has_stock(line) { fail Malformed { reason: "a shop has no stock" } }
   Entry { seq: line.seq, event: :change(Change { at: line.at, item, action }) }
 }
@@ -81,8 +81,9 @@ fn has_wild_stamp(text: [u8]) -> Bool {
 
 fn has_stock(line: Line) -> Bool { line.change_by is not none or line.stock is not none }
 
-fn item_of(line: Line) -> Item {
-  match (line.shop, line.product, line.variant) {
+// This and the next two move what they need out of the line, to save copying it.
+fn item_of(edit line: Line) -> Item {
+  match (line.shop.take(), line.product.take(), line.variant.take()) {
     (some(shop), none, none) => [shop]
     (some(shop), some(product), none) => [shop, product]
     (some(shop), some(product), some(variant)) => [shop, product, variant]
@@ -91,13 +92,13 @@ fn item_of(line: Line) -> Item {
   }
 }
 
-fn listing_of(line: Line) -> Listing {
+fn listing_of(edit line: Line) -> Listing {
   if line.change_by is not none { fail Malformed { reason: `a create can't have "by"` } }
-  Listing { fields: line.fields else Map(), stock: line.stock else 0 }
+  Listing { fields: line.fields.take() else Map(), stock: line.stock else 0 }
 }
 
-fn update_of(line: Line) -> Update {
-  Update { fields: line.fields else Map(), adjustment: adjustment_of(line) }
+fn update_of(edit line: Line) -> Update {
+  Update { fields: line.fields.take() else Map(), adjustment: adjustment_of(line) }
 }
 
 fn adjustment_of(line: Line) -> Adjustment? {
