@@ -76,9 +76,13 @@ fn Index.finish(edit self, feed: Feed) {
   expect @catalog == feed.catalog
 }
 
+fn quiet_option(quiet: u8?) -> Text {
+  if quiet is some(ms) { "--quiet {ms}ms" } else { "" }
+}
+
 // Runs the filter on these lines, two at a time, and returns its output.
-fn run_slowly(input: [Text], window: Int, is_killed: Bool) -> Text {
-  process = start_command("--state kept -w {window}ms")
+fn run_slowly(input: [Text], window: Int, quiet: u8?, is_killed: Bool) -> Text {
+  process = start_command("--state kept -w {window}ms {quiet_option(quiet)}")
   for pair in input.chunks(2) {
     process.type_text(pair.join(""))
     _ = process.wait_for_exit(1s)
@@ -92,17 +96,21 @@ fn run_slowly(input: [Text], window: Int, is_killed: Bool) -> Text {
 test "after a kill at any line, the next run sends just what a clean stop would have" (
   steps: List<Step>,
   window: u8,
+  quiet: u8?,
+  next_quiet: u8?,
 ) with scenarios {
   feed = feed_of(steps)
-  var model = Model(window)
+  var model = Model(window, quiet.map(ms => Int(ms)))
   for change in feed.changes { expect model.accept(change) }
   sent = model.out.size
   model.flush()
   expected = numbered_from(1, model.out)
   with_tool(() => {
-    expect run_slowly(feed.after_position(), window, is_killed: true) == expected[..sent].join("")
+    expect run_slowly(feed.after_position(), window, quiet, is_killed: true)
+      == expected[..sent].join("")
     expect feed.after_position() == []
-    expect run_command("--state kept -w 1ms") == CommandResult { stdout: expected[sent..].join("") }
+    expect run_command("--state kept -w 1ms {quiet_option(next_quiet)}")
+      == CommandResult { stdout: expected[sent..].join("") }
   })
 }
 
@@ -110,11 +118,12 @@ test "whatever fails in a run or in its recovery, the index ends with the catalo
   var rng = random.new(each(1, 2)), index = Index {}
   feed = feed_of(histories.busy_steps(edit rng, 12))
   input = numbered_from(0, feed.changes)
+  quiet: u8? = each(none, some(2))
   with_tool(() => {
     // The second run gets the whole feed, since asking for the position could fail too.
     outputs = simulate(() => [
-      run_slowly(input[..10], 12, is_killed: true),
-      run_slowly(input, 3, is_killed: false),
+      run_slowly(input[..10], 12, quiet, is_killed: true),
+      run_slowly(input, 3, none, is_killed: false),
     ])
     for output in outputs { index.load(output) }
     index.finish(feed)
@@ -125,17 +134,19 @@ test "however often it's killed, even while recovering, the index ends with the 
   steps: List<Step>,
   kills: List<u8>,
   window: u8,
+  quiet_times: List<u8?>,
 ) with scenarios {
   set_time_limit(120s)
   feed = feed_of(steps)
   var index = Index {}
   with_tool(() => {
-    for operation in kills {
+    for run, operation in kills {
+      quiet = quiet_times.get(run) else none
       input = feed.after_position()
       (output, _) = sim.pause_at_file_operation(
         1 + Int(operation),
         1m,
-        () => run_slowly(input, window, is_killed: false),
+        () => run_slowly(input, window, quiet, is_killed: false),
         _ => scenarios.kill(),
       )
 

@@ -154,6 +154,28 @@ test "after a kill, the next run sends what was held without waiting for input" 
   })
 }
 
+fn sale(seq: Int, at: Int, count: Int, stock: Int) -> Text {
+  "\{\"seq\":{seq},\"at\":{at},"
+    + `"op":"update","shop":"s","product":"p",`
+    + "\"by\":{-count},\"stock\":{stock}}\n"
+}
+
+test "a recovery goes by the killed run's quiet time, whatever the new one is" with scenarios {
+  // What's held is saved as a snapshot in one case, and as input lines in the other.
+  with_limits(each(Limits { kept_lines: 0, min_growth: 0 }, Limits {}), () => {
+    first = start_command("--state kept --quiet 100ms")
+    for n, at in [0, 200, 290, 380, 470, 560] {
+      first.type_text(sale(n, at, 1, 9 - n))
+      expect first.wait_for_exit(1s) is none
+    }
+
+    first.signal(:kill)
+    expect first.wait_for_exit(1s) == 137 and first.stdout() == sale(1, 100, 1, 9)
+    expect run_command("--state kept {each("", "--quiet 0s", "--quiet 1s")}")
+      == CommandResult { stdout: sale(2, 560, 5, 4) }
+  })
+}
+
 fn disk_contents() -> (Map<Text, List<u8>>, Map<Text, Bool>) {
   main_host().edit_disk(disk => (disk.files, disk.folders))
 }

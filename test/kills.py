@@ -4,6 +4,7 @@ import json
 import os
 import random
 import resource
+import shutil
 import subprocess
 import time
 
@@ -88,7 +89,8 @@ def check_speed_and_size(feed):
     assert (refused.returncode, refused.stdout) == (2, b""), refused.stderr
 
 
-def check_kills(feed):
+# Each run that's killed has one of the lists of options.
+def check_kills(feed, options):
     # The first run stops because it can't save.
     seen = []
     limit = lambda: resource.setrlimit(resource.RLIMIT_FSIZE, (500_000, 500_000))
@@ -101,7 +103,8 @@ def check_kills(feed):
         before = position("killed")
         with open("rest", "wb") as rest:
             rest.writelines(feed[max(before + 1 - rng.choice([0, 500]), 0):])
-        with subprocess.Popen([PROGRAM, "--state", "killed", "rest"], stdout=subprocess.PIPE) as child:
+        command = [PROGRAM, "--state", "killed", *rng.choice(options), "rest"]
+        with subprocess.Popen(command, stdout=subprocess.PIPE) as child:
             output = child.stdout.read(rng.choice([0, 1000, 100_000, 2_000_000]))
             if rng.randrange(2):
                 assert position("killed") >= before
@@ -112,8 +115,10 @@ def check_kills(feed):
     load(seen, run("killed", lines=feed[position("killed") + 1:], check=True).stdout)
     assert catalog(seen) == catalog(feed)
     assert os.listdir("killed") == ["journal"]
+    shutil.rmtree("killed")
 
 
 feed = sale(600_000)
 check_speed_and_size(feed)
-check_kills(feed[:300_000])
+check_kills(feed[:300_000], [[]])
+check_kills(feed[:300_000], [[], ["--quiet", "0s"], ["--quiet", "50ms"], ["--quiet", "500ms"]])

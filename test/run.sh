@@ -87,6 +87,12 @@ diff expected actual
 check "the products" "$(grep -c ' 6$' actual)" 1000
 [ "$(wc -l < merged)" -lt 25000 ] || { echo "too little was merged"; exit 1; }
 
+# Each product changes every 50 ms, so it goes quiet for 50 ms each time, and never for 51.
+"$PROGRAM" --quiet 51ms sale | cmp - merged
+"$PROGRAM" --quiet 50ms sale > merged
+catalog merged | diff expected -
+check "the lines after quiet times" "$(grep -c . merged)" 1000000
+
 # A new shop with 200,000 products is deleted within the window, and all of it vanishes.
 awk 'BEGIN {
   print "{\"at\":0,\"op\":\"create\",\"shop\":\"s\"}"
