@@ -37,18 +37,37 @@ pub type Coalescer {
 }
   claim @held.is_valid() and is_heap(@timers.items(), is_sooner)
   claim every item: Item { not (@held.get(item) is some(held) and held.is_empty()) }
-  // Nothing that's held can be forgotten.
+  // Nothing that's held can be forgotten, or looked at too late.
   claim every item: Item {
-    has_timer(@timers.items(), item, @held.get(item)?.deletion)
-      and has_timer(@timers.items(), item, @held.get(item)?.write?.since)
+    has_timers(@timers.items(), item, @held.get(item), @window, @quiet)
   }
 
-spec fn has_timer(timers: [Timer], item: Item, stamp: Stamp?) -> Bool {
-  if stamp is some(since) {
-    timers.any(timer => timer.since == since and timer.item == item)
+// Rules 3 and 15. When a creation or an update has to go out.
+spec fn due_time(write: Write, window: Time, quiet: Time?) -> Int {
+  if write.contents is :updated(_) and quiet is some(pause) {
+    min(write.since.at + window, write.latest + pause)
+  } else {
+    write.since.at + window
+  }
+}
+
+spec fn has_timer(timers: [Timer], item: Item, since: Stamp, due: Int) -> Bool {
+  any timer in timers {
+    timer.item == item and timer.since == since and timer.due <= due
+  }
+}
+
+spec fn has_timers(timers: [Timer], item: Item, held: Held?, window: Time, quiet: Time?) -> Bool {
+  (if held?.deletion is some(since) {
+    has_timer(timers, item, since, since.at + window)
   } else {
     true
-  }
+  })
+    and (if held?.write is some(write) {
+      has_timer(timers, item, write.since, due_time(write, window, quiet))
+    } else {
+      true
+    })
 }
 
 pub spec fn is_sellout_or_takedown(action: Action) -> Bool {
@@ -56,23 +75,37 @@ pub spec fn is_sellout_or_takedown(action: Action) -> Bool {
   update.adjustment is some(stock) and stock.after == 0 and stock.before != 0
 }
 
-// Whether all that's held is still within its window.
+// Whether nothing that's held is due yet.
 pub spec fn Coalescer.is_on_time(self) -> Bool {
   every item: Item {
     held = @held.get(item)
     (if held?.deletion is some(since) { @clock < since.at + @window } else { true })
-      and (if held?.write is some(write) { @clock < write.since.at + @window } else { true })
+      and (if held?.write is some(write) {
+        @clock < due_time(write, @window, @quiet)
+      } else {
+        true
+      })
   }
 }
 
 pub spec fn Coalescer.is_holding(self, item: Item) -> Bool { @held.has(item) }
 
-// Whether all that's held at or below `top` waits from `time` or later. There may be none.
-pub spec fn Coalescer.waits_from(self, top: Item, time: Time) -> Bool {
+// The highest stamp among the item's held updates, if it has any that aren't part of a creation.
+pub spec fn Coalescer.updated_at(self, item: Item) -> Time? {
+  write = try @held.get(item)?.write
+  if write.contents is :updated(_) { write.latest } else { none }
+}
+
+// Whether all that's held at or below `top` is due at `time` or later. There may be none.
+pub spec fn Coalescer.waits_until(self, top: Item, time: Int) -> Bool {
   every item: Item {
     if is_at_or_below(item, top) {
-      (if @held.get(item)?.deletion is some(since) { time <= since.at } else { true })
-        and (if @held.get(item)?.write is some(write) { time <= write.since.at } else { true })
+      (if @held.get(item)?.deletion is some(since) { time <= since.at + @window } else { true })
+        and (if @held.get(item)?.write is some(write) {
+          time <= due_time(write, @window, @quiet)
+        } else {
+          true
+        })
     }
   }
 }
@@ -84,15 +117,21 @@ spec fn leaves_waiting(
   after: Coalescer,
   out: [Change],
   top: Item,
-  time: Time,
+  time: Int,
 ) -> Bool {
-  if before.waits_from(top, time) {
-    after.waits_from(top, time) and count_within(out, top) == count_within(old_out, top)
+  if before.waits_until(top, time) {
+    after.waits_until(top, time) and count_within(out, top) == count_within(old_out, top)
   }
 }
 
-// Rule 5. Nothing goes out before its window ends, unless a change at or below its item is urgent
-// or older. `change` is none for a tick.
+// Whether the change would be due before `time` if nothing were merged with it.
+spec fn Coalescer.is_due_before(self, change: Change, time: Int) -> Bool {
+  change.at + @window < time
+    or (change.action is :update(_) and @quiet is some(quiet) and change.at + quiet < time)
+}
+
+// Rule 5. Nothing goes out before it's due, unless a change at or below its item is urgent or due
+// sooner. `change` is none for a tick.
 pub spec fn sends_nothing_early(
   before: Coalescer,
   old_out: [Change],
@@ -101,11 +140,11 @@ pub spec fn sends_nothing_early(
   out: [Change],
 ) -> Bool {
   every top: Item {
-    every time: Time {
+    every time: Int {
       may_pull = change is some(new)
         and is_at_or_below(new.item, top)
-        and (new.at < time or is_sellout_or_takedown(new.action))
-      if after.clock < time + after.window and not may_pull {
+        and (after.is_due_before(new, time) or is_sellout_or_takedown(new.action))
+      if after.clock < time and not may_pull {
         leaves_waiting(before, old_out, after, out, top, time)
       }
     }
@@ -189,7 +228,8 @@ fn Coalescer.put_back(edit self, item: Item, held: Held) {
 
 // Fails with a Conflict, and then has only moved the clock.
 pub fn Coalescer.accept(edit self, take change: Change, edit out: List<Change>) {
-  claim @is_on_time() and @clock == max(old @clock, (old change).at) and @window == old @window
+  claim @is_on_time() and @clock == max(old @clock, (old change).at)
+  claim @window == old @window and @quiet == old @quiet
   claim if succeeds and is_sellout_or_takedown((old change).action) {
     out.last() == Change { ..old change, at: @clock }
       and creates_path_to((old change).item, old self, old out, out[..out.size - 1])
@@ -213,6 +253,14 @@ pub fn Coalescer.accept(edit self, take change: Change, edit out: List<Change>) 
 
   claim sends_nothing_early(old self, old out, old change, self, out)
 
+  // Only an item's own update starts its quiet time afresh.
+  claim every item: Item {
+    is_own = succeeds and (old change).item == item and (old change).action is :update(_)
+    if @updated_at(item) is some(at) {
+      at == (old self).updated_at(item) or (is_own and at == (old change).at)
+    }
+  }
+
   Change { at, item, action } = take change
   @advance(at, edit out)
   if @conflict(item, action) is some(conflict) { fail conflict }
@@ -227,9 +275,11 @@ pub fn Coalescer.accept(edit self, take change: Change, edit out: List<Change>) 
 
 // Moves the clock on to `now`, and sends what falls due on the way. The clock never goes back.
 pub fn Coalescer.advance(edit self, now: Time, edit out: List<Change>) {
-  claim @is_on_time() and @clock == max(old @clock, now) and @window == old @window
+  claim @is_on_time() and @clock == max(old @clock, now)
+  claim @window == old @window and @quiet == old @quiet
   claim loses_nothing(old self, old out, self, out)
   claim sends_nothing_early(old self, old out, none, self, out)
+  claim changes_no_write(old @held, @held)
 
   target = max(@clock, now)
   while @timers.peek() is some(next) and next.due <= u64(target) {
@@ -245,12 +295,16 @@ pub fn Coalescer.flush(edit self, edit out: List<Change>) {
   claim every item: Item { not @held.has(item) }
   claim loses_nothing(old self, old out, self, out)
 
-  if @quiet is not none { @drop_quiet_time() }
+  quiet = @quiet
+  if quiet is not none { @drop_quiet_time() }
   while not @timers.is_empty() { @fire_next_timer(edit out) }
+  @quiet = quiet
 }
 
 // Gives all that's held a whole window, so that it's due in the order of its stamps.
 fn Coalescer.drop_quiet_time(edit self) {
+  claim identical(@held, old @held)
+
   var timers = replace(edit @timers, Heap()).into_list()
   for edit timer in timers { timer.due = deadline(timer.since.at, @window) }
   @timers = Heap.of(timers, is_sooner)
@@ -335,9 +389,11 @@ fn Coalescer.hold(edit self, item: Item, take action: Action, stamp: Stamp) {
   }
 
   claim every top: Item {
-    every time: Time {
-      if (old self).waits_from(top, time) and (stamp.at >= time or not is_at_or_below(item, top)) {
-        @waits_from(top, time)
+    every time: Int {
+      if (old self).waits_until(top, time)
+          and not (is_at_or_below(item, top)
+            and @is_due_before(Change { at: stamp.at, item, action: old action }, time)) {
+        @waits_until(top, time)
       }
     }
   }
@@ -361,8 +417,7 @@ fn Coalescer.merge(edit self, item: Item, take action: Action, since: Stamp) {
   claim is_same_except(old @held, @held, item)
   claim merges((old @held).get(item), old action, since, @held.get(item))
 
-  prove has_timer(@timers.items(), item, @held.get(item)?.deletion)
-  prove has_timer(@timers.items(), item, @held.get(item)?.write?.since)
+  prove has_timers(@timers.items(), item, @held.get(item), @window, @quiet)
   if add_change(edit @held, item, action, since) {
     spec before = @timers.items()
     shortest_wait = min(@window, @quiet else @window)
@@ -413,8 +468,8 @@ fn Coalescer.discard_below(edit self, item: Item) -> Stamp? {
     identical(@held.get(other), if is_below(other, item) { none } else { (old @held).get(other) })
   }
 
-  claim every time: Time {
-    if (old self).waits_from(item, time) { (result?.at else time) >= time }
+  claim every time: Int {
+    if (old self).waits_until(item, time) and result is some(since) { time <= since.at + @window }
   }
 
   var earliest: Stamp? = none
@@ -428,8 +483,10 @@ fn Coalescer.discard_below(edit self, item: Item) -> Stamp? {
       @held.has(other) or is_no_later(earliest, (old @held).get(other))
     }
 
-    invariant every time: Time {
-      if (old self).waits_from(item, time) { (earliest?.at else time) >= time }
+    invariant every time: Int {
+      if (old self).waits_until(item, time) and earliest is some(since) {
+        time <= since.at + @window
+      }
     }
 
     if @held.remove(below)?.earliest() is some(since) { earliest = min(since, earliest else since) }
@@ -441,8 +498,10 @@ fn Coalescer.discard_below(edit self, item: Item) -> Stamp? {
 fn Coalescer.fire_next_timer(edit self, edit out: List<Change>) {
   claim loses_nothing(old self, old out, self, out)
   claim if (old @timers).peek() is some(next) {
-    sends_only_up_to(next.since.at, old self, old out, self, out)
+    sends_only_up_to(next.due, old self, old out, self, out)
   }
+
+  claim changes_no_write(old @held, @held)
 
   timer = copy @timers.peek() else return
   match @send_due(timer, edit out) {
@@ -454,7 +513,17 @@ fn Coalescer.fire_next_timer(edit self, edit out: List<Change>) {
 // Sends what the timer was set for, if that's still held. If it's due later, returns when instead.
 fn Coalescer.send_due(edit self, timer: Timer, edit out: List<Change>) -> Deadline? {
   claim loses_nothing(old self, old out, self, out)
-  claim sends_only_up_to(timer.since.at, old self, old out, self, out)
+  claim sends_only_up_to(timer.due, old self, old out, self, out)
+  claim changes_no_write(old @held, @held)
+
+  // If the timer is still needed, it can be set again in time.
+  claim if @held.get(timer.item)?.write is some(write) and write.since == timer.since {
+    result is some(due) and due <= due_time(write, @window, @quiet)
+  }
+
+  claim if @held.get(timer.item)?.deletion == timer.since {
+    result is some(due) and due <= timer.since.at + @window
+  }
 
   held = try @held.get(timer.item)
   if held.write is some(write) and write.since == timer.since {

@@ -1,7 +1,7 @@
 // A whole run of the filter. The claims here are about all that it has taken in and given out.
-import ./change { Change, Time }
+import ./change { Change, Item, Time }
 import ./coalescer { Coalescer, Run, Snapshot, is_sellout_or_takedown, sends_nothing_early }
-import ./meaning { Branch, Level, View }
+import ./meaning { Branch, Level, View, is_quiet_since }
 
 pub type Filter {
   coalescer: Coalescer,
@@ -15,6 +15,10 @@ pub type Filter {
     every start: Branch {
       if @is_true_history(start, view) { @coalescer.accounts_for(@run(start, view), @ready) }
     }
+  }
+  // A quiet time never runs from later than its item's last update.
+  claim every item: Item {
+    if @coalescer.updated_at(item) is some(at) { not is_quiet_since(@accepted, item, at - 1) }
   }
 
 // Whether the accepted changes make sense for a catalog that began as `start`.
@@ -30,6 +34,8 @@ spec fn Filter.run(self, start: Branch, view: View) -> Run {
 pub spec fn Filter.clock(self) -> Time { @coalescer.clock }
 
 pub spec fn Filter.window(self) -> Time { @coalescer.window }
+
+pub spec fn Filter.quiet(self) -> Time? { @coalescer.quiet }
 
 // Whether each item that the output shows wrongly is as it was before a change whose window is
 // still open.
@@ -51,9 +57,27 @@ spec fn Filter.holds_no_trace(self, start: Branch, view: View) -> Bool {
   }
 }
 
+// Whether there's a quiet time, and the item has had no update for that long.
+spec fn Filter.has_gone_quiet(self, item: Item) -> Bool {
+  @quiet() is some(quiet) and is_quiet_since(@accepted, item, @clock() - quiet)
+}
+
+// Whether the output is right about each listed item that has gone quiet, unless that was created
+// less than a window ago.
+spec fn Filter.shows_quiet_items(self, start: Branch, view: View) -> Bool {
+  every level: Level {
+    actual = start.after_all(@accepted, view).state(level)
+    created_at = start.left_at(@accepted, view, level, :absent)
+    if actual is :listed(_, _) and @has_gone_quiet(view.item(level)) {
+      start.after_all(@taken, view).state(level) == actual
+        or (created_at >= 0 and @clock() < created_at + @window())
+    }
+  }
+}
+
 pub fn Filter.new(window: Time, quiet: Time?) -> Filter {
   claim result.accepted == [] and result.taken == []
-  claim result.clock() == 0 and result.window() == window
+  claim result.clock() == 0 and result.window() == window and result.quiet() == quiet
 
   Filter { coalescer: Coalescer(window, quiet) }
 }
@@ -62,7 +86,8 @@ pub fn Filter.new(window: Time, quiet: Time?) -> Filter {
 pub fn Filter.accept(edit self, take change: Change) {
   claim identical(@accepted, if succeeds { old @accepted + [old change] } else { old @accepted })
   claim identical(@taken, old @taken)
-  claim @clock() == max((old self).clock(), (old change).at) and @window() == (old self).window()
+  claim @clock() == max((old self).clock(), (old change).at)
+  claim @window() == (old self).window() and @quiet() == (old self).quiet()
 
   // Rule 8. A takedown is never refused, whatever came before it.
   claim if (old change).action is :takedown { succeeds }
@@ -103,7 +128,8 @@ pub fn Filter.accept(edit self, take change: Change) {
 
 pub fn Filter.tick(edit self, now: Time) {
   claim identical(@accepted, old @accepted) and identical(@taken, old @taken)
-  claim @clock() == max((old self).clock(), now) and @window() == (old self).window()
+  claim @clock() == max((old self).clock(), now)
+  claim @window() == (old self).window() and @quiet() == (old self).quiet()
   claim sends_nothing_early(old @coalescer, old @ready, none, @coalescer, @ready)
 
   @coalescer.advance(now, edit @ready)
@@ -130,6 +156,18 @@ pub fn Filter.take_output(edit self) -> List<Change> {
   claim every view: View {
     every start: Branch {
       if @is_true_history(start, view) { @is_up_to_date(start, view) }
+    }
+  }
+
+  // Rule 15. An item that has gone quiet has no update held, except as part of its creation.
+  claim every item: Item {
+    if @has_gone_quiet(item) { @coalescer.updated_at(item) is none }
+  }
+
+  // So once a burst is over, shoppers don't see an old price or stock.
+  claim every view: View {
+    every start: Branch {
+      if @is_true_history(start, view) { @shows_quiet_items(start, view) }
     }
   }
 

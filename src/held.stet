@@ -50,6 +50,7 @@ pub spec fn is_restamped(before: Held?, action: Action, stamp: Stamp, after: Hel
       is_creation(after) and after?.write?.since == stamp and after?.deletion == before?.deletion
     :update(_) => is_creation(after) == is_creation(before)
       and after?.write?.since == since
+      and after?.write?.latest == max(stamp.at, before?.write?.latest else stamp.at)
       and after?.deletion == before?.deletion
     :delete | :takedown => {
       deletion = if is_creation(before) {

@@ -32,6 +32,13 @@ pub spec fn count_within(changes: [Change], top: Item) -> Int {
   changes.count(change => is_at_or_below(change.item, top))
 }
 
+// Whether none of the changes is an update of the item that's stamped after `time`.
+pub spec fn is_quiet_since(changes: [Change], item: Item, time: Int) -> Bool {
+  every change in changes {
+    if change.item == item and change.action is :update(_) { change.at <= time }
+  }
+}
+
 // Any one variant with its product and its shop, and the name of any one field. None of them has
 // to exist. So what's true in every view is true of the whole catalog.
 pub data View { shop: Item, product: Item, variant: Item, field: Text }

@@ -112,16 +112,16 @@ spec fn creates_path_to(item: Item, before: Coalescer, old_out: [Change], out: [
   }
 }
 
-// Whether all that was stamped after `latest` still waits, unless something below it wasn't.
+// Whether all that's due after `latest` still waits, unless something below it wasn't.
 spec fn sends_only_up_to(
-  latest: Int,
+  latest: Deadline,
   before: Coalescer,
   old_out: [Change],
   after: Coalescer,
   out: [Change],
 ) -> Bool {
   every top: Item {
-    every time: Time {
+    every time: Int {
       if latest < time { leaves_waiting(before, old_out, after, out, top, time) }
     }
   }
@@ -137,6 +137,13 @@ spec fn sends_only_along(item: Item, old_out: [Change], out: [Change]) -> Bool {
 spec fn only_shrinks(before: SortedMap<Item, Held>, after: SortedMap<Item, Held>) -> Bool {
   every item: Item {
     after.get(item) is none or identical(after.get(item), before.get(item))
+  }
+}
+
+// Whether each creation or update that's still held is just as it was.
+spec fn changes_no_write(before: SortedMap<Item, Held>, after: SortedMap<Item, Held>) -> Bool {
+  every item: Item {
+    after.get(item)?.write is none or identical(after.get(item)?.write, before.get(item)?.write)
   }
 }
 
