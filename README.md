@@ -16,6 +16,19 @@ the creations that it needs, two sales of coffee become one, and a product made 
 
 With no file, it reads standard input and answers as lines arrive. The window is 5s by default.
 
+## Sending updates sooner
+With `--quiet TIME`, an item's held update goes out once the item has had no update for that long, by
+the stream's clock. So with `--window 30s --quiet 2s`, updates at 0, 1500 and 3000 leave as one line
+with `at` 5000, and not 30000. TIME is written like the window.
+- Each update starts the quiet time afresh, but **the window is still the limit.** An item that never
+  goes quiet is sent when its window ends.
+- Only the item's own updates count, and not its parents', its variants' or a skipped repeat.
+- The quiet time runs from the highest stamp among the merged updates. If it has already run out, as
+  with `0s` or a late line, the update goes out at once.
+- Creations and deletions wait for their window, and so do updates that are merged into a creation.
+- Lines that fall due in the same millisecond leave by their first change's stamp, and then its
+  arrival. So does all that's still held when the filter stops.
+
 ## The stream
 Each line is a JSON object with `at`, the time in whole milliseconds, and `op`. A change names its
 item by strings: a `shop`, a `shop` and a `product`, or those and a `variant`.
@@ -67,7 +80,8 @@ To lose nothing in those cases, use `--state`.
 ## Surviving a kill
 `--state DIR` keeps what the next run needs in that folder, which is made if it's missing.
 - Every change then needs a `seq`, though a tick doesn't. The last one accepted carries over between
-  runs. The clock starts afresh, and the window may differ.
+  runs. The clock starts afresh, the window may differ, and `--quiet` may be added, changed or left
+  out.
 - Each output line begins with a `seq` of its own, counting from 1 across runs.
 - Whenever the filter waits for input, all that it has accepted is saved.
 - After a kill or lost output, the next run first sends whatever may not have been written, and then
@@ -116,11 +130,13 @@ number that the index kept, since lines that were written may have been lost on 
 The folder has one file, `journal`, with the kept lines and what's held. It's rewritten at each start
 and whenever it has grown by half, so leave room for a second copy. With lines of about 110 bytes, it
 takes about 20 MB, unless very many items are held. Removing it starts the numbers from 1 again.
+A folder from a version without `--quiet` still opens, but that version may refuse a newer folder as
+damaged.
 
 ## What's proved and what's tested
-These are proved for any number of items and changes, any window and any starting catalog, as long
-as the accepted changes are a true history of that catalog. That may have takedowns of items that are
-already gone. The claims are in [src/filter.stet](src/filter.stet), and
+These are proved for any number of items and changes, any window, any quiet time or none, and any
+starting catalog, as long as the accepted changes are a true history of that catalog. That may have
+takedowns of items that are already gone. The claims are in [src/filter.stet](src/filter.stet), and
 [src/meaning.stet](src/meaning.stet) defines their terms.
 - Once the input ends, the output has left the same items, fields and stock as the input.
 - Each change that goes out makes sense when it does. So no item appears before its shop or product,
@@ -128,9 +144,13 @@ already gone. The claims are in [src/filter.stet](src/filter.stet), and
 - The output is never a whole window behind. After each line, if it shows an item's existence, stock
   or field differently from the input, then it shows it as it was just before a change that's
   stamped less than a window ago.
+- After each line, an item that has had no update for the quiet time has none held, except as part of
+  its creation. If it's listed, the output shows its fields and stock just as the input does, unless
+  it was created less than a window ago.
 - A sellout or a takedown goes out at once, unmerged, after the changes that it needs.
-- Nothing goes out for an item while all that's held at or below it is within its window, unless
-  there's a sellout or a takedown there, or the input ends.
+- Nothing goes out for an item until something that's held at or below it is due, unless the input
+  ends, or a change comes there that's a sellout, a takedown or already due by its own stamp. A change
+  is due when its window ends, or for an update outside a creation, its quiet time.
 - Nothing stays held for an item that neither the input nor the output now has. So a new item that's
   deleted before its creation has gone out vanishes.
 - No change in a true history is refused as a contradiction, and a takedown never is, whatever came
@@ -155,7 +175,8 @@ With `--state`, these steps are proved:
 - Before a read that could wait, any line that was accepted has been followed by a save. A save only
   succeeds if its record was added to the journal and synced.
 - New lines are printed only once they're saved, in order, and marked as written only once they are.
-- A snapshot has just what was held, with the clock, and restoring it brings that back.
+- A snapshot has just what was held, with the clock and the quiet time, and restoring it brings that
+  back.
 - `--position` can't read the input or write to a file.
 
 **That those steps add up to a recovery is only tested.** That covers the index ending with the feed's
@@ -171,6 +192,8 @@ are only tested:
 - That lost output is noticed before the filter waits for more input.
 - That no other change goes out as a sellout or a takedown.
 - That a burst leaves as one line, and that adjustments which cancel out send nothing.
+- That an update whose own quiet time has already run out still waits if it's merged into a creation,
+  or into updates with higher stamps.
 - That an item which is deleted and listed again gets a new window, in which it can vanish.
 - The order of unrelated items, the `at` on a line that waited, and that a sellout or a takedown
   doesn't pull along its parents' edits.
@@ -179,8 +202,8 @@ are only tested:
 
 The tests apply generated histories to a plain catalog. Those have sellouts, late stamps, and
 takedowns of items that are listed or gone. The tests also compare each line and each refusal with a
-slow model of the filter. Some histories go through the whole command, and end in a bad line, a
-signal, a failed read, a closed pipe or a full disk.
+slow model of the filter, with and without a quiet time. Some histories go through the whole
+command, and end in a bad line, a signal, a failed read, a closed pipe or a full disk.
 
 In one trial, it took 550,000 changes a second to 5,000 busy items, in 13 MB. With 450,000 items
 held at once, it took 75,000 a second, in 300 MB. On a faster machine, whose disk syncs in 0.2 ms,
