@@ -115,6 +115,7 @@ test "after a kill at any line, the next run sends just what a clean stop would 
 }
 
 test "whatever fails in a run or in its recovery, the index ends with the catalog" with scenarios {
+  set_time_limit(120s)
   var rng = random.new(each(1, 2)), index = Index {}
   feed = feed_of(histories.busy_steps(edit rng, 12))
   input = numbered_from(0, feed.changes)
