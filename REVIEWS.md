@@ -1,0 +1,54 @@
+# Reviews
+
+## 2027-01-07, of b8e5103: no bug found
+
+### What was tried, on the built program
+- 6,000 random histories, with late stamps, ties, sellouts and takedowns, under many windows and quiet
+  times. Each matched a separate model line for line, and left the input's catalog. A third of them
+  also went through a second filter.
+- 300 histories that were killed several times each, with the window and the quiet time changed
+  between runs, and then resent from a random number. One of 400,000 lines was stopped 17 times at
+  random moments, by SIGKILL or SIGTERM. No number was skipped or reused, and the catalog was right.
+- Odd text and options: half surrogates, NUL, CRLF, a byte-order mark, repeated names, deep nesting,
+  the largest stocks, and 24 ways to write a time. Each accepted line also survived a kill.
+- Large inputs, each with a kill and a recovery: a million held items, a 100 MB line, a million fields
+  on one item, 200,000 takedowns, and stamps that run backwards. No run took over 5 seconds.
+- A journal cut or changed at each byte, removed or replaced while in use, or reached through a link.
+  Two filters on one folder, and one folder inside another.
+- Slow readers on pipes and sockets, a signal in the middle of a line, `nohup`, and closed or full
+  output.
+
+### For the owner to decide
+These follow from README.md or NOTES.md, so they aren't counted as bugs. Each was seen, and could hurt
+a user. The worst is first.
+
+1. **A feed that starts its numbers again is skipped without a word.** With position 500 saved,
+   `{"seq":1,"at":9,"op":"takedown","shop":"a"}` gives no output, no message and exit 0. So it goes
+   until the feed passes 500. Should skipped repeats be counted on standard error?
+2. **A sale that races with a takedown reaches the index after it.** Take down product `p`, and then
+   sell out its variant `v` or create variant `w`. Both go out after the takedown, with exit 0, though
+   SPEC.md says that a variant never appears after its product's deletion. The input isn't a true
+   history, but a moderator and a shopper could produce it. After a held `delete` of `p`, a sale of
+   `p` stops the feed with exit 1 instead, and a takedown on the next line isn't read. Should such
+   changes be dropped?
+3. **If the index's loader dies, `--state` alone doesn't bring back what was in the pipe.** With a
+   reader that exits without reading, takedown 1 goes into the pipe, and takedown 2 ends the filter
+   with 141. The next run sends only number 2. The index has to notice the gap and ask with
+   `--resend-after`. README.md's "Stopping" says only "To lose nothing in those cases, use `--state`".
+4. **A mistyped or lost state folder counts as new.** It takes any `seq`, and numbers its output from
+   1. An index that drops the numbers it has seen then drops new changes, and nothing says so. Should
+   making a folder take an option?
+5. **A repeated creation with no `seq` cancels a real deletion.** Create `p` at 0, tick at 5000, repeat
+   the creation at 5001 and delete `p` at 5002. Only the first creation goes out, with exit 0, so `p`
+   stays in the index.
+6. **One wrong digit in a stamp turns merging off.** After a tick at 9797000000000, updates at
+   1797000000000 and 1797000000001 go out unmerged, with the wrong stamp. There's no warning, and it
+   lasts until a restart.
+7. **`--quiet` lets more wrong stocks through.** A sale of one that leaves 9, and 3 seconds later a
+   sale of one that leaves 5, are refused without `--quiet`. With `--quiet 2s` both go out, so an
+   index that adds up `by` disagrees with one that reads `stock`.
+8. **Output that fills its file can end in half a line.** The filter exits with 101. If the next run
+   appends to that file, its first line is joined to the half. README.md warns of a cut line only for
+   a killed run.
+9. **A new item that's taken down is in the index for a moment,** since its creation goes out just
+   before the takedown.
