@@ -134,23 +134,22 @@ A folder from a version without `--quiet` still opens, but that version may refu
 damaged.
 
 ## What's proved and what's tested
-These are proved for any number of items and changes, any window, any quiet time or none, and any
-starting catalog, as long as the accepted changes are a true history of that catalog. That may have
-takedowns of items that are already gone. The claims are in [src/filter.stet](src/filter.stet), and
-[src/meaning.stet](src/meaning.stet) defines their terms.
+These are proved of a single run, for any number of items and changes, any window, any quiet time or
+none, and any starting catalog. They assume that the accepted changes are a true history of that
+catalog, apart from takedowns of items that are already gone. The claims are in
+[src/filter.stet](src/filter.stet), and [src/meaning.stet](src/meaning.stet) defines their terms.
 - Once the input ends, the output has left the same items, fields and stock as the input.
 - Each change that goes out makes sense when it does. So no item appears before its shop or product,
   or after their deletion. Only a takedown can name such an item, and it then changes nothing.
-- The output is never a whole window behind. After each line, if it shows an item's existence, stock
-  or field differently from the input, then it shows it as it was just before a change that's
-  stamped less than a window ago.
+- The output is never a whole window behind. After each line, whatever it shows of an item is either
+  up to date, or was true until less than a window ago.
 - After each line, an item that has had no update for the quiet time has none held, except as part of
   its creation. If it's listed, the output shows its fields and stock just as the input does, unless
   it was created less than a window ago.
 - A sellout or a takedown goes out at once, unmerged, after the changes that it needs.
-- Nothing goes out for an item until something that's held at or below it is due, unless the input
-  ends, or a change comes there that's a sellout, a takedown or already due by its own stamp. A change
-  is due when its window ends, or for an update outside a creation, its quiet time.
+- Nothing goes out early. An item's changes wait until a window or a quiet time ends, for that item
+  or one below it. The exceptions are the end of the input, and a change at or below the item that's
+  a sellout, a takedown or so late that its own wait is already over.
 - Nothing stays held for an item that neither the input nor the output now has. So a new item that's
   deleted before its creation has gone out vanishes.
 - No change in a true history is refused as a contradiction, and a takedown never is, whatever came
@@ -158,32 +157,34 @@ takedowns of items that are already gone. The claims are in [src/filter.stet](sr
 
 These are proved of the command, in [src/main.stet](src/main.stet):
 - Each line that's read is handled once, in order, and none is read after a bad one.
-- A repeat is skipped and a gap is refused, and neither changes what's held, what goes out or the
-  clock. No refused line uses up its number.
+- Within a run, a repeat is skipped and a gap is refused, and neither changes what's held, what goes
+  out or the clock. No refused line uses up its number.
 - No line takes the clock past fourteen nines, and a malformed one changes nothing, not even the
   clock.
 - Without `--state`, each change that the filter gives out is printed once, in order, before the next
   line is handled. However the reading ends, all that's held is printed. That leaves out a panic and
   being killed.
-- All that's printed is then checked to have been written, and a run counts as a loss if any such
-  check failed. No line is read after one has.
-- A run that stops at a bad line, a signal or a failed read has the number of the last line that it
-  handled.
+- The filter checks that all it prints was written. If a check fails, it reads no more, and the run
+  ends as one whose output was lost.
+- When a bad line, a signal or a failed read stops the reading, the filter knows which line it handled
+  last.
 
-With `--state`, these steps are proved:
-- Each change that's added to the output gets the next number.
-- Before a read that could wait, any line that was accepted has been followed by a save. A save only
-  succeeds if its record was added to the journal and synced.
-- New lines are printed only once they're saved, in order, and marked as written only once they are.
-- A snapshot has just what was held, with the clock and the quiet time, and restoring it brings that
-  back.
-- `--position` can't read the input or write to a file.
+With `--state`, changes pass through the folder on their way out. **That they all get through is only
+tested, even in a run that's never killed.** So the first list is then proved only of the changes
+that are handed over to be saved. These steps of saving are proved:
+- Each change that's numbered gets the next number.
+- After accepting a line, the filter saves before it waits for more input. What it saves is synced.
+- Outside a recovery, lines are first saved, then printed in order, and only then marked as written.
+- The copy that's made for saving has just what's held, the clock, the window and the quiet time, and
+  restoring that copy brings them back.
+- `--position` can't read standard input or write to a file.
 
-**That those steps add up to a recovery is only tested.** That covers the index ending with the feed's
-catalog, no number being skipped or reused across runs, what a record holds, resending, the lock,
-noticing damage and the folder's size. [src/crashes.tests](src/crashes.tests) simulates kills, power
-cuts and disk faults in runs and in recoveries, and [test/kills.py](test/kills.py) kills the built
-program 30 times in a flash sale. No real power cut has been tried.
+**Recovery is only tested too.** That covers saving the right things and reading them back, the index
+ending with the feed's catalog, noticing a repeat or a gap across runs, no output number being skipped
+or reused across runs, resending, the lock, noticing damage and the folder's size.
+[src/crashes.tests](src/crashes.tests) simulates kills, power cuts and disk faults in runs and in
+recoveries, and [test/kills.py](test/kills.py) kills the built program 30 times in a flash sale. No
+real power cut has been tried.
 
 The proofs start from the changes that were parsed, and end with those that are formatted. So these
 are only tested:
