@@ -52,3 +52,37 @@ a user. The worst is first.
    a killed run.
 9. **A new item that's taken down is in the index for a moment,** since its creation goes out just
    before the takedown.
+
+## 2027-01-07, of 01d9dbe: a second review, no bug found
+
+### What was tried, on the built program
+- About 490 runs with `--state`, each with an error, SIGKILL or SIGTERM at one sync, write, read,
+  rename, open or lock, and then a recovery. No number was skipped or reused, and the catalog was
+  right. A trace shows the syncs in the right order, but no real power cut was tried.
+- Odd ids and values, held through a rewrite of the journal and a kill, came out the same. Kills
+  during a rewrite leave one temporary file, which the next run removes.
+- 1,643 calls of `--position` beside a busy filter, which never failed or went back, and
+  `--resend-after` at the edge of the 100,000 kept lines.
+- The version before `--quiet` (fd32308), on 4 million changes. The output is the same, and no slower.
+  A folder that it left when killed, with 83,103 items held, recovers the same way.
+- One huge held item (100,000 fields, or a 20 MB value) under 200,000 updates, variants or sellouts,
+  and 600,000 deletions and creations. Each took under a second, also with `--quiet` or `--state`.
+- A real terminal, with Ctrl-D, Ctrl-C, a hangup, and a stop and continue. Non-blocking pipes, and a
+  signal just as the reader dies.
+- Odd paths for FILE and the folder, a named pipe as FILE, closed standard streams, and output that's
+  appended to the input.
+
+### For the owner to decide
+The nine above are still open. These were seen too, and an owner could have wanted each.
+
+10. **A repeated name inside a field's value stops the feed.** README.md allows "any JSON values", but
+    `{"seq":1,"at":0,"op":"update","shop":"a","fields":{"x":{"k":1,"k":2}}}` ends the run with exit 1
+    and "has a duplicate key in an object". So does a value nested over 10,000 deep, as "nested too
+    deeply". Sending the line again stops there again, and skipping it is a gap, so later takedowns
+    wait until someone edits it. That matters if sellers can supply raw JSON. Should such values pass,
+    or README.md name the two limits?
+11. **`--state` given twice uses the last folder without a word.** With position 0 saved in `a`,
+    `--state a --state b` starts `b` as new, and leaves `a` as it was. That's one more way into gap 4.
+    Should a repeated option be refused?
+12. **Ctrl-\ (SIGQUIT) and SIGUSR1 count as being killed outright.** Without `--state`, a held update
+    is lost and no line is named, where SIGTERM sends it. Should they stop the filter cleanly too?
