@@ -6,7 +6,7 @@ import server/scenarios { CommandResult, becomes_true, run_command, start_comman
 import ./change { Action, Fields, Listing, Time, Update }
 import ./histories { Small, Step, history_of }
 import ./model { Model }
-import ./texts { line_of, numbered, stream, without_shop_stock }
+import ./texts { dropped, line_of, numbered, stream, without_shop_stock }
 
 fn with_tool(scene: fn()) {
   scenarios.run(main, autostart: false, files: [("in", sale(0, 4) + sale(4999, 3))], scene)
@@ -48,14 +48,14 @@ test "a bad line ends the run, after all that came before it has gone out" with 
     expect run_command(
       "",
       input: sale(0, 4)
-        + `{"at":10,"op":"delete","shop":"t"}`
+        + `{"at":10,"op":"create","shop":"t"}`
         + "\n\n"
-        + `{"at":5000,"op":"delete","shop":"t"}`,
+        + `{"at":5000,"op":"create","shop":"t"}`,
     )
       == CommandResult {
         exit_code: 1,
-        stdout: sale(5000, 4) + `{"at":5000,"op":"delete","shop":"t"}` + "\n",
-        stderr: "coalesce: line 4: the item doesn't exist\n",
+        stdout: sale(5000, 4) + `{"at":5000,"op":"create","shop":"t"}` + "\n",
+        stderr: "coalesce: line 4: the item already exists\n",
       }
   })
 }
@@ -129,7 +129,7 @@ test "a takedown of a variant that's gone follows its product's new listing" wit
   expect_run("", input, CommandResult { stdout: output })
 }
 
-test "an edit below a deleted shop is still refused after a takedown there" with scenarios {
+test "an edit below a deleted shop is dropped, even after a takedown there" with scenarios {
   input = stream([
     `{"at":0,"op":"delete","shop":"ani"}`,
     `{"at":100,"op":"takedown","shop":"ani","product":"tas"}`,
@@ -141,7 +141,91 @@ test "an edit below a deleted shop is still refused after a takedown there" with
     `{"at":200,"op":"delete","shop":"ani"}`,
   ])
 
-  stderr = "coalesce: line 3: the item's shop or product doesn't exist\n"
+  expect_run("", input, CommandResult { stdout: output, stderr: dropped([3]) })
+}
+
+test "after a takedown, only another takedown gets through at or below its item" with scenarios {
+  input = stream([
+    `{"at":0,"op":"takedown","shop":"ani","product":"tas"}`,
+    `{"at":5,"op":"update","shop":"ani","product":"tas","variant":"merah","by":-1,"stock":0}`,
+    `{"at":6,"op":"create","shop":"ani","product":"tas","variant":"biru","stock":3}`,
+    `{"at":7,"op":"update","shop":"ani","product":"tas","fields":{"price":1000}}`,
+    `{"at":8,"op":"delete","shop":"ani","product":"tas"}`,
+    `{"at":9,"op":"takedown","shop":"ani","product":"tas","variant":"merah"}`,
+    `{"at":10,"op":"update","shop":"ani","product":"kopi","by":-1,"stock":0}`,
+    `{"at":9000,"op":"tick"}`,
+  ])
+
+  output = stream([
+    `{"at":0,"op":"takedown","shop":"ani","product":"tas"}`,
+    `{"at":9,"op":"takedown","shop":"ani","product":"tas","variant":"merah"}`,
+    `{"at":10,"op":"update","shop":"ani","product":"kopi","by":-1,"stock":0}`,
+  ])
+
+  stderr = dropped([2, 3, 4, 5])
+  expect_run("", input, CommandResult { stdout: output, stderr })
+}
+
+test "a sale after a deletion is dropped, even if that vanished, and the feed goes on"
+    with scenarios {
+  input = stream([
+    `{"at":0,"op":"delete","shop":"ani","product":"tas"}`,
+    `{"at":5,"op":"update","shop":"ani","product":"tas","by":-1,"stock":3}`,
+    `{"at":6,"op":"takedown","shop":"budi"}`,
+    `{"at":100,"op":"create","shop":"ani","product":"topi","stock":2}`,
+    `{"at":200,"op":"delete","shop":"ani","product":"topi"}`,
+    `{"at":300,"op":"update","shop":"ani","product":"topi","by":-2,"stock":0}`,
+    `{"at":700,"op":"create","shop":"budi","product":"teh","stock":5}`,
+  ])
+
+  output = stream([
+    `{"at":6,"op":"takedown","shop":"budi"}`,
+    `{"at":700,"op":"delete","shop":"ani","product":"tas"}`,
+  ])
+
+  stderr = dropped([2, 6, 7])
+  expect_run("", input, CommandResult { stdout: output, stderr })
+}
+
+test "an item is just removed for a window from its removal's own stamp" with scenarios {
+  input = stream([
+    `{"at":0,"op":"update","shop":"ani","product":"tas","fields":{"price":1000}}`,
+    `{"at":600,"op":"delete","shop":"ani","product":"tas"}`,
+    `{"at":1500,"op":"delete","shop":"ani","product":"tas"}`,
+    `{"at":1599,"op":"update","shop":"ani","product":"tas","variant":"merah","by":-1,"stock":0}`,
+    `{"at":1600,"op":"update","shop":"ani","product":"tas","variant":"biru","by":-1,"stock":0}`,
+    `{"at":700,"op":"takedown","shop":"budi"}`,
+    `{"at":1699,"op":"update","shop":"budi","product":"teh","by":-1,"stock":0}`,
+    `{"at":1700,"op":"update","shop":"budi","product":"kopi","by":-1,"stock":0}`,
+  ])
+
+  output = stream([
+    `{"at":1000,"op":"delete","shop":"ani","product":"tas"}`,
+    `{"at":1600,"op":"update","shop":"ani","product":"tas","variant":"biru","by":-1,"stock":0}`,
+    `{"at":1600,"op":"takedown","shop":"budi"}`,
+    `{"at":1700,"op":"update","shop":"budi","product":"kopi","by":-1,"stock":0}`,
+  ])
+
+  stderr = dropped([3, 4, 7])
+  expect_run("--window 1s", input, CommandResult { stdout: output, stderr })
+}
+
+test "once an item is created again, a contradiction is refused as usual" with scenarios {
+  input = stream([
+    `{"at":0,"op":"delete","shop":"ani","product":"tas"}`,
+    `{"at":100,"op":"update","shop":"ani","product":"tas","by":-1,"stock":3}`,
+    `{"at":200,"op":"create","shop":"ani","product":"tas","stock":9}`,
+    `{"at":300,"op":"update","shop":"ani","product":"tas","by":-1,"stock":2}`,
+    `{"at":400,"op":"takedown","shop":"budi"}`,
+  ])
+
+  output = stream([
+    `{"at":300,"op":"delete","shop":"ani","product":"tas"}`,
+    `{"at":300,"op":"create","shop":"ani","product":"tas","stock":9}`,
+  ])
+
+  stderr =
+    dropped([2]) + "coalesce: line 4: the stock doesn't follow from the item's previous change\n"
   expect_run("", input, CommandResult { exit_code: 1, stdout: output, stderr })
 }
 
@@ -432,10 +516,11 @@ fn check_run(changes: [Change], window: Time, ending: Ending) {
     :contradiction => {
       // With no window nothing is held, so nothing can be contradicted.
       if window == 0 { return }
-      deletion = Change { at: at + 9, item: ["z"], action: :delete }
-      again = Change { ..deletion, at: deletion.at + window - 1 }
-      input.add(line_of(deletion) + line_of(again))
-      expect model.accept(deletion) and not model.accept(again)
+      listing = Listing { fields: Map(), stock: 0 }
+      creation = Change { at: at + 9, item: ["z"], action: :create(listing) }
+      again = Change { ..creation, at: creation.at + window - 1 }
+      input.add(line_of(creation) + line_of(again))
+      expect model.accept(creation) and not model.accept(again)
     }
   }
 

@@ -4,7 +4,7 @@ import server/scenarios {
   start_command, write_file,
 }
 import ./main
-import ./texts { stream }
+import ./texts { dropped, stream }
 
 fn with_limits(limits: Limits, scene: fn()) {
   scenarios.run(() => main.main_with(limits), autostart: false, scene)
@@ -125,6 +125,28 @@ test "--quiet works with --state, and may change between runs" with scenarios {
   })
 }
 
+test "a variant stays just removed when its product is listed again" with scenarios {
+  with_tool(() => {
+    input = stream([
+      `{"seq":496,"at":0,"op":"delete","shop":"ani","product":"tas","variant":"merah"}`,
+      `{"seq":497,"at":100,"op":"takedown","shop":"ani","product":"tas"}`,
+      `{"seq":498,"at":200,"op":"create","shop":"ani","product":"tas","fields":{"name":"Tas"}}`,
+      `{"seq":499,"at":300,"op":"create","shop":"ani","product":"tas","variant":"biru","stock":3}`,
+      `{"seq":500,"at":400,"op":"update","shop":"ani","product":"tas","variant":"merah","by":-1,"stock":0}`,
+    ])
+
+    output = stream([
+      `{"seq":1,"at":100,"op":"takedown","shop":"ani","product":"tas"}`,
+      `{"seq":2,"at":400,"op":"create","shop":"ani","product":"tas","fields":{"name":"Tas"}}`,
+      `{"seq":3,"at":400,"op":"create","shop":"ani","product":"tas","variant":"biru","stock":3}`,
+    ])
+
+    expect run_command("--state kept", input)
+      == CommandResult { stdout: output, stderr: dropped([5]) }
+    expect position() == "500\n"
+  })
+}
+
 fn line(seq: Int, at: Int, op: Str, shop: Str) -> Text {
   "\{\"seq\":{seq},\"at\":{at},\"op\":\"{op}\",\"shop\":\"{shop}\"}\n"
 }
@@ -151,6 +173,21 @@ test "after a kill, the next run sends what was held without waiting for input" 
 
     second = start_command("--state kept")
     expect second.wait_for_exit(1s) is none and second.stdout() == line(2, 30, "delete", "a")
+  })
+}
+
+test "a recovery has a dropped line's time and number, and nothing else of it" with scenarios {
+  with_tool(() => {
+    first = start_command("--state kept")
+    first.type_text(line(7, 10, "delete", "a") + line(8, 20, "takedown", "b"))
+    first.type_text(line(9, 30, "delete", each("a", "b")))
+    expect first.wait_for_exit(1s) is none and first.stderr() == dropped([3])
+    first.signal(:kill)
+    expect first.wait_for_exit(1s) == 137 and position() == "9\n"
+
+    // The next run starts with nothing just removed.
+    expect run_command("--state kept", line(10, 40, "delete", "b"))
+      == CommandResult { stdout: line(2, 30, "delete", "a") + line(3, 40, "delete", "b") }
   })
 }
 

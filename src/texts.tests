@@ -48,3 +48,8 @@ pub fn without_shop_stock(change: Change) -> Change {
 pub fn stream(texts: [Str]) -> Text { texts.join("\n") + "\n" }
 
 pub fn numbered(line: Str, seq: Int) -> Text { "\{\"seq\":{seq},{line[1..]}" }
+
+// What the command says of the lines with these numbers.
+pub fn dropped(numbers: [Int]) -> Text {
+  numbers.map(n => "coalesce: line {n}: dropped, since its item was just removed\n").join("")
+}
