@@ -28,6 +28,12 @@ None.
 14. With `--state`, all that the filter has accepted is saved whenever it waits for input.
 15. With `--quiet`, once an item has been quiet for that long, none of its updates is still held,
     unless it's part of a held creation.
+16. While an item is just removed, no new change to it or below it reaches the index, except a
+    takedown or its own creation. It's just removed from its deletion or takedown until the clock
+    reaches that line's `at` plus the window, it's created again or the run ends.
+17. No change in a true history is ever dropped.
+18. A dropped line moves the clock and uses up its `seq`. It has no other effect, even after a
+    recovery.
 
 ## Other rules
 - The window runs from an item's first held change, and later ones don't extend it. A change made at

@@ -1,7 +1,7 @@
 // A whole run of the filter. The claims here are about all that it has taken in and given out.
 import ./change { Change, Item, Time }
 import ./coalescer { Coalescer, Run, Snapshot, is_sellout_or_takedown, sends_nothing_early }
-import ./meaning { Branch, Level, View, is_quiet_since }
+import ./meaning { Branch, Level, View, is_quiet_since, races_with_removal }
 
 pub type Filter {
   coalescer: Coalescer,
@@ -91,6 +91,12 @@ pub fn Filter.accept(edit self, take change: Change) {
 
   // Rule 8. A takedown is never refused, whatever came before it.
   claim if (old change).action is :takedown { succeeds }
+
+  // Rules 16 and 18. A change that races with a removal doesn't stop the feed, and the part of the
+  // filter that holds and sends changes never sees it.
+  claim if races_with_removal(old @accepted, old change, @clock() - @window()) {
+    succeeds and identical(@accepted, old @accepted) and Coalescer.accept never called
+  }
 
   // Rule 4. A sellout or a takedown is sent at once, as it came.
   claim if succeeds and is_sellout_or_takedown((old change).action) {

@@ -75,6 +75,23 @@ fn history_at(steps: [Step], item_of: fn(Step) -> Item) -> History {
   History { start, changes }
 }
 
+// Changes that pay no heed to the catalog, so that many race with a removal or contradict another.
+pub fn heedless_changes(steps: [Step]) -> List<Change> {
+  var changes = List<Change>(), now = 10
+  for number, step in steps {
+    now += step.wait
+    action: Action = if step.move is :rename {
+      :create(Listing { fields: field("born", number), stock: 1 })
+    } else {
+      action_for(step.move, 1, number)
+    }
+
+    changes.push(Change { at: now - step.lateness, item: step.place.item(), action })
+  }
+
+  changes
+}
+
 // Mostly in order, with several changes to a millisecond.
 pub fn busy_steps(edit rng: random.Rng, count: Size) -> List<Step> {
   List.filled_by(count, _ => Step {

@@ -1,7 +1,7 @@
 // What changes mean for a catalog. This is only for claims, and shares nothing with the code that
 // merges changes.
 import json
-import ./change { Action, Change, Item }
+import ./change { Action, Change, Item, Time }
 
 // An item as the catalog has it, seen through one of its fields. Claims cover every field's name.
 // It's broken once it has had a change that made no sense, such as an update while it was absent.
@@ -36,6 +36,27 @@ pub spec fn count_within(changes: [Change], top: Item) -> Int {
 pub spec fn is_quiet_since(changes: [Change], item: Item, time: Int) -> Bool {
   every change in changes {
     if change.item == item and change.action is :update(_) { change.at <= time }
+  }
+}
+
+// The highest stamp on the item's own deletions and takedowns since it was last created.
+pub spec fn removed_at(changes: [Change], item: Item) -> Time? {
+  last = changes.last() else return none
+  earlier = removed_at(changes[..changes.size - 1], item)
+  if last.item != item { return earlier }
+  match last.action {
+    :create(_) => none
+    :update(_) => earlier
+    :delete | :takedown => max(last.at, earlier else last.at)
+  }
+}
+
+// Whether `change` is to or below an item whose removal is stamped after `time`, and is neither a
+// takedown nor that item's own creation.
+pub spec fn races_with_removal(changes: [Change], change: Change, time: Int) -> Bool {
+  change.action is not :takedown and any top: Item {
+    is_covered = is_below(change.item, top) or (change.item == top and change.action is not :create(_))
+    is_covered and removed_at(changes, top) is some(at) and at > time
   }
 }
 

@@ -12,12 +12,39 @@ pub type Model {
   clock: Time = 0,
   arrivals: Int = 0,
   waiting: List<Waiting> = [],
+  history: List<Change> = [],
   pub readonly out: List<Change> = [],
 }
 
 pub fn Model.new(window: Time, quiet: Time? = none) -> Model { Model { window, quiet } }
 
-// Returns false if the change is refused.
+pub type Verdict = accepted | dropped | refused
+
+pub fn Model.handle(edit self, change: Change) -> Verdict {
+  @advance(change.at)
+  if @is_racing(change) { return :dropped }
+  if not @accept(change) { return :refused }
+  @history.push(change)
+  :accepted
+}
+
+fn Model.is_racing(self, change: Change) -> Bool {
+  if change.action is :takedown { return false }
+  for n, removal in @history {
+    is_created_again = (@history[n..] + [change]).any(later => {
+      later.item == removal.item and later.action is :create(_)
+    })
+
+    is_just_removed = removal.action is :delete | :takedown
+      and @clock < removal.at + @window
+      and not is_created_again
+    if is_just_removed and is_at_or_below(change, removal.item) { return true }
+  }
+
+  false
+}
+
+// For a change that doesn't race with a removal. Returns false if it's refused.
 pub fn Model.accept(edit self, change: Change) -> Bool {
   @advance(change.at)
   if not could_be_true(@waiting.map(entry => entry.change) + [change]) { return false }

@@ -1,0 +1,88 @@
+// Checks rules 16 to 18 in NOTES.md, on streams that aren't true histories.
+import random
+import server/scenarios { CommandResult, run_command, start_command }
+import ./change { Change, Item, Time }
+import ./filter { Filter }
+import ./histories { Step, busy_steps, heedless_changes, is_at_or_below }
+import ./main
+import ./model { Model }
+import ./store { Limits }
+import ./texts { dropped, line_of, numbered, without_shop_stock }
+
+// What a moderator relies on. For a window after a takedown, the index hears nothing more of that
+// item or of what's below it, unless it's taken down or listed again.
+fn check_bans(changes: [Change], window: Time, quiet: Time?) {
+  var filter = Filter(window, quiet), banned_until = Map<Item, Int>()
+  for change in changes {
+    filter.accept(change) catch _ {}
+    if change.action is :create(_) { _ = banned_until.swap_remove(change.item) }
+    for sent in filter.take_output() {
+      if sent.action is :takedown { continue }
+      expect banned_until.all((item, until) => sent.at >= until or not is_at_or_below(sent, item))
+    }
+
+    if change.action is :takedown {
+      edit until = banned_until.get_or_insert(change.item, 0)
+      until = max(until, change.at + window)
+    }
+  }
+}
+
+test "whatever follows a takedown, its item isn't back in the index within the window" (
+  steps: List<Step>,
+  window: u8,
+  quiet: u8?,
+) {
+  check_bans(heedless_changes(steps), window, quiet.map(ms => Int(ms)))
+}
+
+// Sends the changes that the model doesn't refuse, two at a time, and then kills the command and
+// lets it recover. With small limits, what's held is often saved as a snapshot.
+fn check_drops(changes: [Change], window: Time, quiet: Time, limits: Limits) {
+  var model = Model(window, quiet), input = List<Text>(), drops = List<Int>()
+  for change in changes.map(without_shop_stock) {
+    var next = copy model
+    verdict = next.handle(change)
+    if verdict is :refused { continue }
+    model = next
+    input.push(numbered(line_of(change), input.size + 1))
+    if verdict is :dropped { drops.push(input.size) }
+  }
+
+  sent = model.out.size
+  model.flush()
+  var output = List<Text>()
+  for change in model.out { output.push(numbered(line_of(change), output.size + 1)) }
+
+  scenarios.run(() => main.main_with(limits), autostart: false, () => {
+    process = start_command("--state kept -w {window}ms --quiet {quiet}ms")
+    for pair in input.chunks(2) {
+      process.type_text(pair.join(""))
+      expect process.wait_for_exit(1s) is none
+    }
+
+    process.signal(:kill)
+    expect process.wait_for_exit(1s) == 137
+    expect process.stdout() == output[..sent].join("") and process.stderr() == dropped(drops)
+    expect run_command("--state kept --position").stdout
+      == if input.is_empty() { "none\n" } else { "{input.size}\n" }
+    expect run_command("--state kept") == CommandResult { stdout: output[sent..].join("") }
+  })
+}
+
+test "any stream has just the lines dropped that the model drops, and a recovery agrees" (
+  steps: List<Step>,
+  window: u8,
+  quiet: u8,
+) with scenarios {
+  check_drops(heedless_changes(steps), window, quiet, Limits {})
+}
+
+test "long and busy streams keep the rules about races" with scenarios {
+  (window, quiet) = each((0, 0), (1, 1), (3, 3), (8, 2), (8, 8), (25, 25), (1000, 5))
+  limits = each(Limits { kept_lines: 0, min_growth: 0 }, Limits {})
+  var rng = random.new(window + quiet + limits.kept_lines)
+  changes = heedless_changes(busy_steps(edit rng, 300))
+  check_bans(changes, window, quiet)
+  check_drops(changes, window, quiet, limits)
+}
