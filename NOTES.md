@@ -58,6 +58,9 @@ None.
 - A creation that has been pulled along can no longer vanish.
 - A deletion or a takedown drops the held edits of its item, and all that's held below it. A deletion
   then goes out a window after the earliest of those, even with `--quiet`.
+- An item that's removed twice is just removed until a window after the higher stamp. A deletion that
+  was dropped doesn't count.
+- Creating an item again ends only its own removal. A variant that was itself just removed stays so.
 - An item that's deleted and created again goes out as both, so that its old fields and variants go.
 - Adjustments that cancel out send nothing. A field that's set back to its old value is still sent.
 - A field's value is replaced whole, and null is passed on like any other value.

@@ -51,10 +51,23 @@ A line whose `at` is over 99999999999999 (fourteen nines) is malformed, which ca
 microseconds. **A smaller wrong stamp is still believed.** If it's far ahead, later changes pass
 unmerged until their stamps catch up with it, or you restart the filter.
 
-Takedowns apart, the input has to be a true history of the catalog, though it may start anywhere.
-The filter keeps no catalog, so it only notices a contradiction, such as an edit after a deletion,
-among what it holds. **Don't repeat a line that has no number.** A repeated creation can cancel a real
-deletion, and the item then stays in the index.
+Apart from takedowns and the races below, the input has to be a true history of the catalog, though
+it may start anywhere. The filter keeps no catalog, so it only notices a contradiction, such as a
+second creation, among what it holds. **Don't repeat a line that has no number.** A repeated creation
+can cancel a real deletion, and the item then stays in the index.
+
+### Changes that race with a removal
+An item is *just removed* from its deletion or takedown until the clock reaches that line's `at` plus
+the window, or until that item is created again. It makes no difference whether the removal has gone
+out or vanished.
+- Meanwhile its updates and deletions are dropped, and so are creations, updates and deletions below
+  it. A takedown is never dropped.
+- A dropped line first moves the clock, and it uses up its `seq`. It has no other effect. The feed
+  goes on, with a message such as "line 2: dropped, since its item was just removed".
+- **A later change isn't caught.** Once the window has passed, a sale of the removed item goes out
+  like any other.
+- **Each run starts with nothing just removed,** even with `--state`. So a change isn't caught either
+  if the filter restarts between it and the removal.
 
 ### Numbered lines
 Any line may have `seq`, a whole number from 0 to 99999999999999. The first may be any of those, and

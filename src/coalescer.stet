@@ -5,7 +5,7 @@ part proofs/coalescer
 import sorted { SortedMap }
 import ./change { Action, Change, Item, Time, is_within, parents }
 import ./held { Held, Stamp, Write, is_creation, is_restamped }
-import ./meaning { Branch, Level, State, View, count_within, is_at_or_below, is_below }
+import ./meaning { Branch, Level, State, View, count_within, is_at_or_below, is_below, view_of }
 
 // A time plus a wait, which may be too large for a Time.
 type Deadline = u64

@@ -1,10 +1,14 @@
 // A whole run of the filter. The claims here are about all that it has taken in and given out.
 import ./change { Change, Item, Time }
 import ./coalescer { Coalescer, Run, Snapshot, is_sellout_or_takedown, sends_nothing_early }
-import ./meaning { Branch, Level, View, is_quiet_since, races_with_removal }
+import ./meaning {
+  Branch, Level, View, is_quiet_since, races_are_unsound, races_with_removal, removed_at, view_of,
+}
+import ./removals { Removals }
 
 pub type Filter {
   coalescer: Coalescer,
+  removals: Removals = Removals(),
   ready: List<Change> = [],  // What has been sent, until the caller takes it.
   pub readonly accepted: ProofOnly<List<Change>> = proof_only([]),
   pub readonly taken: ProofOnly<List<Change>> = proof_only([]),
@@ -16,6 +20,7 @@ pub type Filter {
       if @is_true_history(start, view) { @coalescer.accounts_for(@run(start, view), @ready) }
     }
   }
+  claim @removals.recalls(@accepted, @coalescer.clock - @coalescer.window)
   // A quiet time never runs from later than its item's last update.
   claim every item: Item {
     if @coalescer.updated_at(item) is some(at) { not is_quiet_since(@accepted, item, at - 1) }
@@ -36,6 +41,11 @@ pub spec fn Filter.clock(self) -> Time { @coalescer.clock }
 pub spec fn Filter.window(self) -> Time { @coalescer.window }
 
 pub spec fn Filter.quiet(self) -> Time? { @coalescer.quiet }
+
+// Whether the change would race with a removal if it came next.
+pub spec fn Filter.is_racing(self, change: Change) -> Bool {
+  races_with_removal(@accepted, change, max(@clock(), change.at) - @window())
+}
 
 // Whether each item that the output shows wrongly is as it was before a change whose window is
 // still open.
@@ -82,29 +92,34 @@ pub fn Filter.new(window: Time, quiet: Time?) -> Filter {
   Filter { coalescer: Coalescer(window, quiet) }
 }
 
-// Fails with a Conflict, and then has only moved the clock.
-pub fn Filter.accept(edit self, take change: Change) {
-  claim identical(@accepted, if succeeds { old @accepted + [old change] } else { old @accepted })
+// Returns false if the change is dropped, since it raced with a removal. Then, or if this fails
+// with a Conflict, it has only moved the clock.
+pub fn Filter.accept(edit self, take change: Change) -> Bool {
+  spec is_accepted = succeeds and result
+  claim identical(@accepted, if is_accepted { old @accepted + [old change] } else { old @accepted })
   claim identical(@taken, old @taken)
   claim @clock() == max((old self).clock(), (old change).at)
   claim @window() == (old self).window() and @quiet() == (old self).quiet()
 
-  // Rule 8. A takedown is never refused, whatever came before it.
-  claim if (old change).action is :takedown { succeeds }
+  // Rule 8. A takedown is never refused or dropped, whatever came before it.
+  claim if (old change).action is :takedown { is_accepted }
 
   // Rules 16 and 18. A change that races with a removal doesn't stop the feed, and the part of the
   // filter that holds and sends changes never sees it.
-  claim if races_with_removal(old @accepted, old change, @clock() - @window()) {
-    succeeds and identical(@accepted, old @accepted) and Coalescer.accept never called
+  claim if (old self).is_racing(old change) {
+    succeeds and not result and Coalescer.accept never called
   }
 
+  // No other change is dropped.
+  claim if succeeds and not result { (old self).is_racing(old change) }
+
   // Rule 4. A sellout or a takedown is sent at once, as it came.
-  claim if succeeds and is_sellout_or_takedown((old change).action) {
+  claim if is_accepted and is_sellout_or_takedown((old change).action) {
     @ready.last() == Change { ..old change, at: @clock() }
   }
 
   // It follows the creations of its item, product and shop. Rule 2 doesn't say that of a takedown.
-  claim if succeeds and is_sellout_or_takedown((old change).action) {
+  claim if is_accepted and is_sellout_or_takedown((old change).action) {
     every view: View {
       every start: Branch {
         if (old self).is_true_history(start, view) {
@@ -118,8 +133,9 @@ pub fn Filter.accept(edit self, take change: Change) {
   // Rule 5. Other changes wait, so that they can be merged or vanish.
   claim sends_nothing_early(old @coalescer, old @ready, old change, @coalescer, @ready)
 
-  // No true history is refused. There's a view in which it makes no sense, however that began.
-  claim if fails {
+  // Rule 17. A change is only refused or dropped if there's a view in which the history makes no
+  // sense, however that began.
+  claim if not is_accepted {
     any view: View {
       every start: Branch {
         not start.after_all(@accepted + [old change], view).is_sound()
@@ -128,8 +144,39 @@ pub fn Filter.accept(edit self, take change: Change) {
   }
 
   spec accepted = @accepted + [change]
+  clock = max(@coalescer.clock, change.at)
+  cutoff = clock - @coalescer.window
+  if @removals.rules_out(change, cutoff) {
+    prove every start: Branch {
+      not start.after_all(@accepted + [change], view_of(change.item)).is_sound()
+    } by {
+      races_are_unsound(start, @accepted, change, cutoff)
+    }
+
+    @tick(change.at)
+    return false
+  }
+
+  prove every item: Item {
+    removed_at(accepted, item)
+      == if item != change.item or change.action is :update(_) {
+        removed_at(@accepted, item)
+      } else if change.action is :create(_) {
+        none
+      } else {
+        some(max(change.at, removed_at(@accepted, item) else change.at))
+      }
+  }
+
+  // Most changes needn't be copied.
+  kept: Change? = if @removals.depends_on(change) { change } else { none }
   @coalescer.accept(change, edit @ready)
+  if kept is some(accepted_change) { @removals.add(accepted_change) }
+  prove @removals.recalls(accepted, cutoff)
+  @removals.sweep(clock, cutoff)
+  prove @removals.recalls(accepted, cutoff)
   @accepted = proof_only(accepted)
+  true
 }
 
 pub fn Filter.tick(edit self, now: Time) {

@@ -134,6 +134,8 @@ pub fn format(take change: Change, seq: Seq? = none) -> Text {
   })
 }
 
+pub fn format_tick(at: Time) -> Text { json.encode(Line { at, op: :tick }) }
+
 fn unless_empty(take fields: Fields) -> Fields? {
   if fields.is_empty() { none } else { fields }
 }

@@ -5,7 +5,7 @@ import cli
 import io
 import sockets
 import system
-import ./change { Change }
+import ./change { Change, Time }
 import ./coalescer { Conflict }
 import ./filter { Filter }
 import ./lines { Entry, Malformed }
@@ -125,16 +125,23 @@ spec fn lead(seq: Int?, last: Int?) -> Int {
   if seq is some(number) and last is some(before) { number - before } else { 1 }
 }
 
-// Returns whether the line was accepted, and not skipped.
-fn pass_line(edit filter: Filter, edit sequence: Sequence, line: [u8]) -> Bool {
-  // A line is never skipped, unless it's blank or a repeat.
+// What became of a line that wasn't refused.
+type Handling = accepted | dropped(at: Time) | skipped
+
+fn pass_line(edit filter: Filter, edit sequence: Sequence, line: [u8]) -> Handling {
+  // A line is never skipped, unless it's blank or a repeat. Rule 18: one that's dropped still moves
+  // the clock and uses up its number.
   claim if succeeds
       and not line.trim().is_empty()
       and lines.parse(line) returns entry
       and lead(entry.seq, (old sequence).last) > 0 {
     sequence.last == (entry.seq else (old sequence).last) and match entry.event {
       :tick(now) => filter.clock() == max((old filter).clock(), now)
-      :change(change) => identical(filter.accepted, (old filter).accepted + [change])
+      :change(change) if (old filter).is_racing(change) => result == :dropped(change.at)
+        and identical(filter.accepted, (old filter).accepted)
+        and filter.clock() == max((old filter).clock(), change.at)
+      :change(change) =>
+        result is :accepted and identical(filter.accepted, (old filter).accepted + [change])
     }
   }
 
@@ -163,22 +170,28 @@ fn pass_line(edit filter: Filter, edit sequence: Sequence, line: [u8]) -> Bool {
   claim if fails { sequence == old sequence }
 
   // A line that's skipped leaves nothing to save.
-  claim if succeeds and not result { identical(filter, old filter) and sequence == old sequence }
+  claim if succeeds and result is :skipped {
+    identical(filter, old filter) and sequence == old sequence
+  }
 
-  if line.trim().is_empty() { return false }
+  if line.trim().is_empty() { return :skipped }
   Entry { seq, event } = lines.parse(line)
   if sequence.is_required and seq is none and event is :change(_) {
     fail Malformed { reason: `with --state, a change needs its "seq"` }
   }
 
-  if not sequence.is_new(seq) { return false }
+  if not sequence.is_new(seq) { return :skipped }
+  var handling = Handling.accepted
   match take event {
     :tick(now) => filter.tick(now)
-    :change(change) => filter.accept(change)
+    :change(change) => {
+      at = change.at
+      if not filter.accept(change) { handling = :dropped(at) }
+    }
   }
 
   sequence.accept(seq)
-  true
+  handling
 }
 
 type Outcome =
@@ -211,7 +224,8 @@ fn pass_input(file: cli.FileOrDash?, edit filter: Filter, edit store: Store?) ->
 
   claim before io.Reader.read_line(_, _) { deliver never failed }
   claim before deliver(open, _) {
-    open is none or after pass_line(_, _, _) returned true { Store.add_input called }
+    open is none
+      or after pass_line(_, _, _) returned :accepted | :dropped(_) { Store.add_input called }
   }
 
   // Rule 10. The line that's named is the last that was handled, so it's safe to resume after it.
@@ -237,8 +251,19 @@ fn pass_input(file: cli.FileOrDash?, edit filter: Filter, edit store: Store?) ->
       invariant (store is none) == (old store is none)
 
       number += 1
-      is_accepted = pass_line(edit filter, edit sequence, line)
-      if is_accepted and edit store is some(open) { open.add_input(line, sequence.last) }
+      match pass_line(edit filter, edit sequence, line) {
+        :accepted => if edit store is some(open) { open.add_input(line, sequence.last) }
+        :dropped(at) => {
+          Log.line("coalesce: line {number}: dropped, since its item was just removed")
+
+          // A recovery accepts each line that was saved, so this one is saved as a tick.
+          if edit store is some(open) {
+            open.add_input(lines.format_tick(at).into_bytes(), sequence.last)
+          }
+        }
+        :skipped => {}
+      }
+
       send(edit store, filter.take_output())
 
       // Before taking more input, save, and make sure that the output still goes somewhere.

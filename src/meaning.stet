@@ -51,12 +51,19 @@ pub spec fn removed_at(changes: [Change], item: Item) -> Time? {
   }
 }
 
-// Whether `change` is to or below an item whose removal is stamped after `time`, and is neither a
-// takedown nor that item's own creation.
+// Whether the change is to `top` or below it, and is neither a takedown nor the creation of `top`.
+pub spec fn is_covered_by(change: Change, top: Item) -> Bool {
+  match change.action {
+    :create(_) => is_below(change.item, top)
+    :update(_) | :delete => is_at_or_below(change.item, top)
+    :takedown => false
+  }
+}
+
+// Whether `change` is covered by an item whose removal is stamped after `time`.
 pub spec fn races_with_removal(changes: [Change], change: Change, time: Int) -> Bool {
-  change.action is not :takedown and any top: Item {
-    is_covered = is_below(change.item, top) or (change.item == top and change.action is not :create(_))
-    is_covered and removed_at(changes, top) is some(at) and at > time
+  any top: Item {
+    is_covered_by(change, top) and removed_at(changes, top) is some(at) and at > time
   }
 }
 
@@ -64,6 +71,14 @@ pub spec fn races_with_removal(changes: [Change], change: Change, time: Int) -> 
 // to exist. So what's true in every view is true of the whole catalog.
 pub data View { shop: Item, product: Item, variant: Item, field: Text }
   where variant.size == 3 and product[..] == variant[..2] and shop[..] == variant[..1]
+
+// One of the views that have the item in them.
+pub spec fn view_of(item: Item) -> View {
+  claim item == result.shop or item == result.product or item == result.variant
+
+  (shop, product, variant) = (item[0], item.get(1) else item[0], item.get(2) else item[0])
+  View { shop: [shop], product: [shop, product], variant: [shop, product, variant], field: "" }
+}
 
 // The part of a catalog that a view sees.
 pub data Branch { shop: State, product: State, variant: State }
@@ -177,4 +192,28 @@ pub proof fn takedowns_are_sound(branch: Branch, level: Level, view: View) {
   spec after = branch.after(view.item(level), :takedown, view)
   claim after.is_sound() and after.state(level) is :absent
   claim if branch.state(level) is :absent { after == branch }
+}
+
+// An item that has been removed stays absent until it's created again.
+proof fn removed_items_are_absent(start: Branch, changes: [Change], level: Level, view: View) {
+  claim if removed_at(changes, view.item(level)) is not none
+      and start.after_all(changes, view).is_sound() {
+    start.after_all(changes, view).state(level) is :absent
+  }
+
+  if changes.size > 0 {
+    removed_items_are_absent(start, changes[..changes.size - 1], level, view)
+  }
+}
+
+// So a change that races with a removal is never part of a true history.
+pub proof fn races_are_unsound(start: Branch, changes: [Change], change: Change, time: Int) {
+  require races_with_removal(changes, change, time)
+
+  spec view = view_of(change.item)
+  claim not start.after_all(changes + [change], view).is_sound()
+
+  removed_items_are_absent(start, changes, :shop, view)
+  removed_items_are_absent(start, changes, :product, view)
+  removed_items_are_absent(start, changes, :variant, view)
 }

@@ -14,7 +14,7 @@ import ./texts { dropped, line_of, numbered, without_shop_stock }
 fn check_bans(changes: [Change], window: Time, quiet: Time?) {
   var filter = Filter(window, quiet), banned_until = Map<Item, Int>()
   for change in changes {
-    filter.accept(change) catch _ {}
+    _ = filter.accept(change) catch _ { false }
     if change.action is :create(_) { _ = banned_until.swap_remove(change.item) }
     for sent in filter.take_output() {
       if sent.action is :takedown { continue }

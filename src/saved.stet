@@ -35,7 +35,8 @@ pub fn Output.drop_through(edit self, number: Int) {
   @after += count
 }
 
-// What's held is saved whole, or as the lines that were accepted since the record before.
+// What's held is saved whole, or as the lines that were accepted since the record before. A
+// line that was dropped is saved as a tick.
 pub type Holding = whole(Snapshot) | accepted(List<List<u8>>)
 
 // A record is saved all at once, so the position always matches what's held and what was given out.

@@ -31,6 +31,20 @@ test "a restart numbers what was held, and stamps it with the old clock" {
   }
 }
 
+test "a racing change that an earlier version accepted is still held after a recovery" {
+  record = Record {
+    position: 2,
+    holding: accepted([
+      `{"seq":1,"at":10,"op":"takedown","shop":"a"}`,
+      `{"seq":2,"at":20,"op":"delete","shop":"a"}`,
+    ]),
+    output: Output { after: 0, lines: [`{"seq":1,"at":10,"op":"takedown","shop":"a"}`] },
+  }
+
+  expect replay_of([Replay().restart(100), record]).restart(7).output.lines
+    == [`{"seq":2,"at":20,"op":"delete","shop":"a"}`]
+}
+
 test "a saved snapshot keeps any field's value as it was written" {
   value = each("null", "1.10e400", `"\ud800"`, `{"b":1,"a":2}`, "[".repeat(5000) + "]".repeat(5000))
   members = `"at":1,"op":"update","shop":"a","fields":{"z":0,"a":` + value + "}}"

@@ -298,14 +298,6 @@ spec fn rules_out(pending: Pending, item: Item, action: Action, view: View) -> B
   }
 }
 
-// One of the views that have the item in them.
-spec fn view_of(item: Item) -> View {
-  claim item == result.shop or item == result.product or item == result.variant
-
-  (shop, product, variant) = (item[0], item.get(1) else item[0], item.get(2) else item[0])
-  View { shop: [shop], product: [shop, product], variant: [shop, product, variant], field: "" }
-}
-
 spec fn is_gone(held: Held?, parent: Held?) -> Bool {
   if held is some(known) {
     known.deletion is not none and known.write is none
