@@ -6,7 +6,7 @@ import server/scenarios { CommandResult, becomes_true, run_command, start_comman
 import ./change { Action, Fields, Listing, Time, Update }
 import ./histories { Small, Step, history_of }
 import ./model { Model }
-import ./texts { dropped, line_of, numbered, stream, without_shop_stock }
+import ./texts { dropped, line_of, numbered, skipping, stream, without_shop_stock }
 
 fn with_tool(scene: fn()) {
   scenarios.run(main, autostart: false, files: [("in", sale(0, 4) + sale(4999, 3))], scene)
@@ -279,6 +279,26 @@ test "a repeat is skipped, even a takedown, and doesn't move the clock" with sce
   ])
 
   expect_run("", input, CommandResult { stdout: output })
+}
+
+test "only the first of a row of repeats is announced, and a dropped line ends the row"
+    with scenarios {
+  input = stream([
+    `{"seq":7,"at":0,"op":"takedown","shop":"ani","product":"tas"}`,
+    `{"seq":7,"at":0,"op":"takedown","shop":"ani","product":"tas"}`,
+    `{"seq":8,"at":50,"op":"update","shop":"ani","product":"tas","by":-1,"stock":0}`,
+    `{"seq":7,"at":0,"op":"takedown","shop":"ani","product":"tas"}`,
+    `{"seq":8,"at":50,"op":"update","shop":"ani","product":"tas","by":-1,"stock":0}`,
+    `{"seq":9,"at":60,"op":"update","shop":"ani","product":"kopi","by":-1,"stock":4}`,
+  ])
+
+  output = stream([
+    `{"at":0,"op":"takedown","shop":"ani","product":"tas"}`,
+    `{"at":60,"op":"update","shop":"ani","product":"kopi","by":-1,"stock":4}`,
+  ])
+
+  stderr = skipping(2, 7, 7) + dropped([3]) + skipping(4, 7, 8)
+  expect_run("", input, CommandResult { stdout: output, stderr })
 }
 
 test "a gap stops the feed, even at a takedown, and doesn't move the clock" with scenarios {

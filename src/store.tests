@@ -4,7 +4,7 @@ import server/scenarios {
   start_command, write_file,
 }
 import ./main
-import ./texts { dropped, stream }
+import ./texts { dropped, skipping, stream }
 
 fn with_limits(limits: Limits, scene: fn()) {
   scenarios.run(() => main.main_with(limits), autostart: false, scene)
@@ -125,9 +125,10 @@ test "--quiet works with --state, and may change between runs" with scenarios {
   })
 }
 
-test "a variant stays just removed when its product is listed again" with scenarios {
+test "a variant stays just removed under a new product, and a restarted feed is noticed"
+    with scenarios {
   with_tool(() => {
-    input = stream([
+    var input = stream([
       `{"seq":496,"at":0,"op":"delete","shop":"ani","product":"tas","variant":"merah"}`,
       `{"seq":497,"at":100,"op":"takedown","shop":"ani","product":"tas"}`,
       `{"seq":498,"at":200,"op":"create","shop":"ani","product":"tas","fields":{"name":"Tas"}}`,
@@ -144,6 +145,14 @@ test "a variant stays just removed when its product is listed again" with scenar
     expect run_command("--state kept", input)
       == CommandResult { stdout: output, stderr: dropped([5]) }
     expect position() == "500\n"
+
+    // Then the feed starts its numbers again.
+    input = stream([
+      `{"seq":1,"at":9,"op":"takedown","shop":"ani"}`,
+      `{"seq":2,"at":10,"op":"takedown","shop":"budi"}`,
+    ])
+
+    expect run_command("--state kept", input) == CommandResult { stderr: skipping(1, 1, 500) }
   })
 }
 

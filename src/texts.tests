@@ -53,3 +53,7 @@ pub fn numbered(line: Str, seq: Int) -> Text { "\{\"seq\":{seq},{line[1..]}" }
 pub fn dropped(numbers: [Int]) -> Text {
   numbers.map(n => "coalesce: line {n}: dropped, since its item was just removed\n").join("")
 }
+
+pub fn skipping(number: Int, seq: Int, last: Int) -> Text {
+  "coalesce: line {number}: skipping repeats: got seq {seq}, but the last accepted is {last}\n"
+}
