@@ -34,6 +34,8 @@ None.
 17. No change in a true history is ever dropped.
 18. A dropped line moves the clock and uses up its `seq`. It has no other effect, even after a
     recovery.
+19. No line is dropped or skipped without a word, unless it's blank. One message covers a row of
+    repeats, which ends when a numbered line uses up its number.
 
 ## Other rules
 - The window runs from an item's first held change, and later ones don't extend it. A change made at

@@ -587,6 +587,43 @@ test "repeating any earlier lines at any point never changes the output" (
   expect_run("-w {window}ms", input, CommandResult { stdout: rest_of(model) })
 }
 
+type Numbering = next | same | restarted | unnumbered | blank
+
+test "wherever repeats begin, that's said at once, and only once" (
+  numberings: List<Numbering>,
+  has_state: Bool,
+) with scenarios {
+  with_tool(() => {
+    process = start_command(if has_state { "--state kept" } else { "" })
+    process.type_text(numbered(`{"at":0,"op":"tick"}`, 500) + "\n")
+    expect process.wait_for_exit(1s) is none
+
+    var said = process.stderr(), last = 500, is_skipping = false
+    for n, numbering in numberings {
+      tick = "\{\"at\":{n},\"op\":\"tick\"}\n"
+      match numbering {
+        :next => {
+          (last, is_skipping) = (last + 1, false)
+          process.type_text(numbered(tick, last))
+        }
+        :same | :restarted => {
+          seq = if numbering is :same { last } else { n % 500 }
+          if not is_skipping { said.add(skipping(n + 2, seq, last)) }
+          is_skipping = true
+          process.type_text(numbered(tick, seq))
+        }
+        :unnumbered => process.type_text(tick)
+        :blank => process.type_text("\n")
+      }
+
+      expect process.wait_for_exit(1s) is none and process.stderr() == said
+    }
+
+    process.close_input()
+    expect process.wait_for_exit(1s) == 0
+  })
+}
+
 test "each signal sends all that's held of a long history" with scenarios {
   (signal, exit_code) =
     each((unix.SignalKind.hup, 129), (unix.SignalKind.int, 130), (unix.SignalKind.term, 143))
