@@ -76,6 +76,10 @@ each later one is compared with the last that was accepted:
 - If it's the same or lower, the line is a repeat and is skipped, even if it's a takedown.
 - Otherwise there's a gap. That's a bad line, with a message such as "expected seq 42, but got 43".
 
+A run's first repeat gets a message, and so does the first after each line that uses up its number:
+"line 1: skipping repeats: got seq 1, but the last accepted is 500". **If the feed has started its
+numbers again, its new lines are being skipped.**
+
 Neither a repeat nor a gap moves the clock. A malformed line is refused whatever its `seq`, and no
 refused line uses up its number. Line numbers in messages count repeats too.
 

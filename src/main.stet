@@ -9,7 +9,7 @@ import ./change { Change, Time }
 import ./coalescer { Conflict }
 import ./filter { Filter }
 import ./lines { Entry, Malformed }
-import ./sequence { Gap, Sequence }
+import ./sequence { Gap, Repeat, Seq, Sequence }
 import ./store { Limits, Store, StoreError, saved_position }
 
 type Wait = Duration where it >= 0s, "can't be negative"
@@ -126,7 +126,7 @@ spec fn lead(seq: Int?, last: Int?) -> Int {
 }
 
 // What became of a line that wasn't refused.
-type Handling = accepted | dropped(at: Time) | skipped
+type Handling = accepted | dropped(at: Time) | repeat(Repeat) | blank
 
 fn pass_line(edit filter: Filter, edit sequence: Sequence, line: [u8]) -> Handling {
   // A line is never skipped, unless it's blank or a repeat. Rule 18: one that's dropped still moves
@@ -170,17 +170,17 @@ fn pass_line(edit filter: Filter, edit sequence: Sequence, line: [u8]) -> Handli
   claim if fails { sequence == old sequence }
 
   // A line that's skipped leaves nothing to save.
-  claim if succeeds and result is :skipped {
+  claim if succeeds and result is :repeat(_) | :blank {
     identical(filter, old filter) and sequence == old sequence
   }
 
-  if line.trim().is_empty() { return :skipped }
+  if line.trim().is_empty() { return :blank }
   Entry { seq, event } = lines.parse(line)
   if sequence.is_required and seq is none and event is :change(_) {
     fail Malformed { reason: `with --state, a change needs its "seq"` }
   }
 
-  if not sequence.is_new(seq) { return :skipped }
+  if sequence.find_repeat(seq) is some(repeat) { return :repeat(repeat) }
   var handling = Handling.accepted
   match take event {
     :tick(now) => filter.tick(now)
@@ -245,6 +245,7 @@ fn pass_input(file: cli.FileOrDash?, edit filter: Filter, edit store: Store?) ->
   claim if old store is not none { print_all never called }
 
   var number = 0, sequence = Sequence { last: store?.position, is_required: store is not none }
+  var announced: Seq? = none  // The last accepted number when repeats were last announced.
   {
     var input = io.reader_or_stdin(file?.path())
     while input.read_line() is some(line) {
@@ -261,7 +262,13 @@ fn pass_input(file: cli.FileOrDash?, edit filter: Filter, edit store: Store?) ->
             open.add_input(lines.format_tick(at).into_bytes(), sequence.last)
           }
         }
-        :skipped => {}
+        :repeat(Repeat { found, last }) => if announced != last {
+          Log.line(
+            "coalesce: line {number}: skipping repeats: got seq {found}, but the last accepted is {last}"
+          )
+          announced = last
+        }
+        :blank => {}
       }
 
       send(edit store, filter.take_output())

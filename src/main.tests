@@ -278,7 +278,8 @@ test "a repeat is skipped, even a takedown, and doesn't move the clock" with sce
     `{"at":5400,"op":"create","shop":"ani","product":"kopi","stock":7}`,
   ])
 
-  expect_run("", input, CommandResult { stdout: output })
+  stderr = skipping(3, 0, 1) + skipping(8, 3, 4)
+  expect_run("", input, CommandResult { stdout: output, stderr })
 }
 
 test "only the first of a row of repeats is announced, and a dropped line ends the row"
@@ -311,7 +312,7 @@ test "a gap stops the feed, even at a takedown, and doesn't move the clock" with
 
   output = stream([`{"at":100,"op":"update","shop":"ani","product":"kopi","by":-3,"stock":97}`])
 
-  stderr = "coalesce: line 3: expected seq 42, but got 43\n"
+  stderr = skipping(2, 41, 41) + "coalesce: line 3: expected seq 42, but got 43\n"
   expect_run("", input, CommandResult { exit_code: 1, stdout: output, stderr })
 }
 
@@ -415,7 +416,8 @@ test "the quiet time runs from the highest stamp, and a repeat doesn't count" wi
     `{"at":12000,"op":"update","shop":"ani","product":"kopi","fields":{"price":39000},"by":-3,"stock":97}`,
   ])
 
-  expect_run("--window 30s --quiet 2s", input, CommandResult { stdout: output })
+  stderr = skipping(5, 2, 4)
+  expect_run("--window 30s --quiet 2s", input, CommandResult { stdout: output, stderr })
 }
 
 test "the quiet time is rounded down, and can't outlast the window" with scenarios {
@@ -574,17 +576,20 @@ test "repeating any earlier lines at any point never changes the output" (
   seed: u8,
 ) with scenarios {
   changes = history_of(steps).changes.map(without_shop_stock)
-  var rng = random.new(seed), model = Model(window), input = ""
+  var rng = random.new(seed), model = Model(window), input = "", stderr = ""
   for n, change in changes {
     expect model.accept(change)
     input.add(numbered(line_of(change), first_seq + n))
-    for _ in 0..rng.below(3) {
+    for repeats in 0..rng.below(3) {
       earlier = rng.below(n + 1)
       input.add(numbered(line_of(changes[earlier]), first_seq + earlier))
+      if repeats == 0 {
+        stderr.add(skipping(input.count("\n"), first_seq + earlier, first_seq + n))
+      }
     }
   }
 
-  expect_run("-w {window}ms", input, CommandResult { stdout: rest_of(model) })
+  expect_run("-w {window}ms", input, CommandResult { stdout: rest_of(model), stderr })
 }
 
 type Numbering = next | same | restarted | unnumbered | blank

@@ -7,16 +7,19 @@ pub type Seq = Int where 0 <= it <= max_seq
 // Lines are missing before this one.
 pub data Gap { expected: Int, found: Seq }
 
+// The line's number has been used already.
+pub data Repeat { found: Seq, last: Seq }
+
 pub data Sequence {
   last: Seq?,         // The number of the latest numbered line that was accepted.
   is_required: Bool,  // Whether every change needs a number.
 }
 
-// Whether a line with this number has to be handled, and isn't a repeat. Fails with a Gap.
-pub fn Sequence.is_new(self, seq: Seq?) -> Bool {
-  (some(last), some(found)) = (@last, seq) else return true
+// Returns none if a line with this number has to be handled. Fails with a Gap.
+pub fn Sequence.find_repeat(self, seq: Seq?) -> Repeat? {
+  (some(last), some(found)) = (@last, seq) else return none
   if found > last + 1 { fail Gap { expected: last + 1, found } }
-  found > last
+  if found <= last { Repeat { found, last } } else { none }
 }
 
 pub fn Sequence.accept(edit self, seq: Seq?) { @last = seq else @last }

@@ -52,7 +52,8 @@ test "the numbers carry over from run to run, and the clock doesn't" with scenar
       `{"seq":6,"at":2600,"op":"delete","shop":"ani","product":"batik"}`,
     ])
 
-    expect run_command("--state kept --window 1s", input) == CommandResult { stdout: output }
+    expect run_command("--state kept --window 1s", input)
+      == CommandResult { stdout: output, stderr: skipping(1, 43, 44) }
 
     input = stream([
       `{"seq":47,"at":2600,"op":"delete","shop":"ani","product":"batik"}`,
@@ -66,7 +67,8 @@ test "the numbers carry over from run to run, and the clock doesn't" with scenar
       `{"seq":7,"at":3000,"op":"takedown","shop":"ani","product":"kopi"}`,
     ])
 
-    expect run_command("--state kept --resend-after 3", input) == CommandResult { stdout: output }
+    expect run_command("--state kept --resend-after 3", input)
+      == CommandResult { stdout: output, stderr: skipping(1, 47, 47) }
 
     input = stream([`{"seq":49,"at":4000,"op":"create","shop":"ani","product":"teh","stock":5}`])
 
@@ -121,7 +123,8 @@ test "--quiet works with --state, and may change between runs" with scenarios {
       `{"seq":6,"at":8000,"op":"create","shop":"ani","product":"tas","stock":3}`,
     ])
 
-    expect run_command("--state calm --quiet 0s", input) == CommandResult { stdout: output }
+    expect run_command("--state calm --quiet 0s", input)
+      == CommandResult { stdout: output, stderr: skipping(1, 5, 5) }
   })
 }
 
@@ -262,7 +265,7 @@ test "a signal sends what's held, and the next run doesn't repeat it" with scena
     expect first.wait_for_exit(1s) is none
     first.signal(:term)
     expect first.wait_for_exit(1s) == 143 and first.stdout() == line(1, 10, "delete", "a")
-    expect first.stderr() == "coalesce: stopped after line 2\n"
+    expect first.stderr() == skipping(2, 7, 7) + "coalesce: stopped after line 2\n"
     expect run_command("--state kept") == CommandResult {}
   })
 }
