@@ -4,7 +4,7 @@ import server/scenarios {
   start_command, write_file,
 }
 import ./main
-import ./texts { dropped, skipping, stream }
+import ./texts { dropped, new_folder, skipping, stream }
 
 fn with_limits(limits: Limits, scene: fn()) {
   scenarios.run(() => main.main_with(limits), autostart: false, scene)
@@ -146,7 +146,7 @@ test "a variant stays just removed under a new product, and a restarted feed is 
     ])
 
     expect run_command("--state kept", input)
-      == CommandResult { stdout: output, stderr: dropped([5]) }
+      == CommandResult { stdout: output, stderr: new_folder + dropped([5]) }
     expect position() == "500\n"
 
     // Then the feed starts its numbers again.
@@ -161,6 +161,16 @@ test "a variant stays just removed under a new product, and a restarted feed is 
 
 fn line(seq: Int, at: Int, op: Str, shop: Str) -> Text {
   "\{\"seq\":{seq},\"at\":{at},\"op\":\"{op}\",\"shop\":\"{shop}\"}\n"
+}
+
+test "a mistyped folder is announced as new" with scenarios {
+  with_tool(() => {
+    _ = run_command("--state kept", line(7, 10, "takedown", "a"))
+    expect run_command("--state kpet", line(8, 20, "takedown", "b"))
+      == CommandResult { stdout: line(1, 20, "takedown", "b"), stderr: new_folder }
+    expect run_command("--state kept", line(8, 20, "takedown", "b"))
+      == CommandResult { stdout: line(2, 20, "takedown", "b") }
+  })
 }
 
 test "a change without a number is malformed" with scenarios {

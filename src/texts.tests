@@ -57,3 +57,5 @@ pub fn dropped(numbers: [Int]) -> Text {
 pub fn skipping(number: Int, seq: Int, last: Int) -> Text {
   "coalesce: line {number}: skipping repeats: got seq {seq}, but the last accepted is {last}\n"
 }
+
+pub const new_folder = "coalesce: new state folder: output is numbered from 1\n"
