@@ -36,6 +36,7 @@ None.
     recovery.
 19. No line is dropped or skipped without a word, unless it's blank. One message covers a row of
     repeats, which ends when a numbered line uses up its number.
+20. The output's numbers never start from 1 without a word, even if a first run is killed.
 
 ## Other rules
 - The window runs from an item's first held change, and later ones don't extend it. A change made at

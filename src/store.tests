@@ -1,4 +1,5 @@
 // These tests run the real main with --state, on a simulated machine.
+import sim
 import server/scenarios {
   CommandResult, main_host, read_file_bytes, remove_file, run_command, set_disk_fault,
   start_command, write_file,
@@ -170,6 +171,51 @@ test "a mistyped folder is announced as new" with scenarios {
       == CommandResult { stdout: line(1, 20, "takedown", "b"), stderr: new_folder }
     expect run_command("--state kept", line(8, 20, "takedown", "b"))
       == CommandResult { stdout: line(2, 20, "takedown", "b") }
+  })
+}
+
+type Emptiness = missing | has_other_files | lost_its_journal | after_refusals
+
+test "however a folder came to have no state, that's said before any input" with scenarios {
+  with_tool(() => {
+    match each(Emptiness.all) {
+      :missing => {}
+      :has_other_files => write_file("kept/notes", "")
+      :lost_its_journal => {
+        _ = run_command("--state kept", line(7, 10, "takedown", "a"))
+        remove_file("kept/journal")
+      }
+      :after_refusals => {
+        write_file("kept/notes", "")
+        expect position() == "none\n"
+        reason = "--resend-after is above the last seq given out, which is 0"
+        expect_refusal("--state kept --resend-after 1", reason)
+      }
+    }
+
+    process = start_command("--state kept {each("", "--resend-after 0")}")
+    expect process.wait_for_exit(1s) is none and process.stderr() == new_folder
+    process.signal(:kill)
+    expect process.wait_for_exit(1s) == 137 and run_command("--state kept") == CommandResult {}
+  })
+}
+
+test "wherever a first run is killed, it or the next says that the folder is new" with scenarios {
+  operation = each(1..40)
+  with_tool(() => {
+    (first, _) = sim.pause_at_file_operation(
+      operation,
+      1m,
+      () => {
+        process = start_command("--state kept")
+        process.close_input()
+        expect process.wait_for_exit(1h) is not none
+        process.stderr()
+      },
+      _ => scenarios.kill(),
+    )
+
+    expect (first + run_command("--state kept").stderr).starts_with(new_folder)
   })
 }
 
