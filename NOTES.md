@@ -77,4 +77,5 @@ None.
   the next one sends the rest without being asked.
 - A refused `--resend-after` doesn't make a missing folder. With 0, it's fine on a new one.
 - `--position` refuses a damaged folder as a run does, and ignores FILE, `--window` and `--quiet`.
-- A folder with no file named `journal` counts as new, and other files in it are left alone.
+- A folder with no file named `journal` counts as new, and other files in it are left alone. Every run
+  that opens a folder makes that file, so the folder is no longer new even if the run had no input.

@@ -99,7 +99,9 @@ To lose nothing in those cases, use `--state`.
 - Every change then needs a `seq`, though a tick doesn't. The last one accepted carries over between
   runs. The clock starts afresh, the window may differ, and `--quiet` may be added, changed or left
   out.
-- Each output line begins with a `seq` of its own, counting from 1 across runs.
+- Each output line begins with a `seq` of its own, counting from 1 across runs. A run that starts
+  with no saved state says "new state folder: output is numbered from 1" before it reads input. If you
+  didn't expect that, check the folder's name.
 - Whenever the filter waits for input, all that it has accepted is saved.
 - After a kill or lost output, the next run first sends whatever may not have been written, and then
   all that was held, as a clean stop would have. It doesn't wait for input to do so.
@@ -118,6 +120,7 @@ saving fails later, it stops with 2 and names no line, and the next run recovers
 This run gets seven lines, and is killed while it still holds the sales of coffee:
 
     $ (head -n 7 examples/numbered.jsonl; sleep 2) | timeout -s KILL 1 tmp/main --state tmp/kept
+    coalesce: new state folder: output is numbered from 1
     {"seq":1,"at":600,"op":"create","shop":"ani","product":"batik","fields":{"name":"Batik"}}
     {"seq":2,"at":600,"op":"create","shop":"ani","product":"batik","variant":"xl","stock":1}
     {"seq":3,"at":600,"op":"update","shop":"ani","product":"batik","variant":"xl","by":-1,"stock":0}

@@ -7,7 +7,7 @@ import ./histories { Step, busy_steps, heedless_changes, is_at_or_below }
 import ./main
 import ./model { Model }
 import ./store { Limits }
-import ./texts { dropped, line_of, numbered, without_shop_stock }
+import ./texts { dropped, line_of, new_folder, numbered, without_shop_stock }
 
 // What a moderator relies on. For a window after a takedown, the index hears nothing more of that
 // item or of what's below it, unless it's taken down or listed again.
@@ -56,6 +56,7 @@ fn check_drops(changes: [Change], window: Time, quiet: Time, limits: Limits) {
 
   scenarios.run(() => main.main_with(limits), autostart: false, () => {
     process = start_command("--state kept -w {window}ms --quiet {quiet}ms")
+    expect process.wait_for_exit(1s) is none
     for pair in input.chunks(2) {
       process.type_text(pair.join(""))
       expect process.wait_for_exit(1s) is none
@@ -63,7 +64,8 @@ fn check_drops(changes: [Change], window: Time, quiet: Time, limits: Limits) {
 
     process.signal(:kill)
     expect process.wait_for_exit(1s) == 137
-    expect process.stdout() == output[..sent].join("") and process.stderr() == dropped(drops)
+    expect process.stdout() == output[..sent].join("")
+      and process.stderr() == new_folder + dropped(drops)
     expect run_command("--state kept --position").stdout
       == if input.is_empty() { "none\n" } else { "{input.size}\n" }
     expect run_command("--state kept") == CommandResult { stdout: output[sent..].join("") }

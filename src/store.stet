@@ -107,6 +107,12 @@ pub fn Store.open(
     lock = io.lock("{folder}/", 0s) catch io.Error { reason: :busy, .. } { fail StoreError.in_use }
     (replay, written) = load(folder)
     check_resend(replay, received)
+
+    // If this came after the journal was made, a kill in between would leave it unsaid for good.
+    if not io.exists(journal_in(folder)) {
+      Log.line("coalesce: new state folder: output is numbered from 1")
+    }
+
     first = replay.restart(window, quiet)
     rewritten = rewrite(journal_in(folder), received else written, first, limits)
     Store {

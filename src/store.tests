@@ -30,7 +30,8 @@ test "the numbers carry over from run to run, and the clock doesn't" with scenar
       `{"seq":4,"at":1600,"op":"update","shop":"ani","product":"kopi","by":-3,"stock":97}`,
     ])
 
-    var stderr = "coalesce: line 5: the stock doesn't follow from the item's previous change\n"
+    var stderr =
+      new_folder + "coalesce: line 5: the stock doesn't follow from the item's previous change\n"
     expect run_command("--state kept", input)
       == CommandResult { exit_code: 1, stdout: output, stderr }
 
@@ -107,7 +108,8 @@ test "--quiet works with --state, and may change between runs" with scenarios {
       `{"seq":3,"at":900,"op":"update","shop":"ani","product":"kopi","by":50,"stock":50}`,
     ])
 
-    expect run_command("--state calm --quiet 500ms", input) == CommandResult { stdout: output }
+    expect run_command("--state calm --quiet 500ms", input)
+      == CommandResult { stdout: output, stderr: new_folder }
 
     input = stream([
       `{"seq":5,"at":400,"op":"update","shop":"ani","product":"kopi","by":50,"stock":50}`,
@@ -225,7 +227,7 @@ test "a change without a number is malformed" with scenarios {
     expect run_command("--state new/kept", input) == CommandResult {
       exit_code: 1,
       stdout: line(1, 1, "delete", "a"),
-      stderr: "coalesce: line 2: with --state, a change needs its \"seq\"\n",
+      stderr: new_folder + "coalesce: line 2: with --state, a change needs its \"seq\"\n",
     }
   })
 }
@@ -249,7 +251,7 @@ test "a recovery has a dropped line's time and number, and nothing else of it" w
     first = start_command("--state kept")
     first.type_text(line(7, 10, "delete", "a") + line(8, 20, "takedown", "b"))
     first.type_text(line(9, 30, "delete", each("a", "b")))
-    expect first.wait_for_exit(1s) is none and first.stderr() == dropped([3])
+    expect first.wait_for_exit(1s) is none and first.stderr() == new_folder + dropped([3])
     first.signal(:kill)
     expect first.wait_for_exit(1s) == 137 and position() == "9\n"
 
@@ -321,7 +323,7 @@ test "a signal sends what's held, and the next run doesn't repeat it" with scena
     expect first.wait_for_exit(1s) is none
     first.signal(:term)
     expect first.wait_for_exit(1s) == 143 and first.stdout() == line(1, 10, "delete", "a")
-    expect first.stderr() == skipping(2, 7, 7) + "coalesce: stopped after line 2\n"
+    expect first.stderr() == new_folder + skipping(2, 7, 7) + "coalesce: stopped after line 2\n"
     expect run_command("--state kept") == CommandResult {}
   })
 }
@@ -333,7 +335,7 @@ test "after output is lost, the next run sends it, and then what was held" with 
     expect first.wait_for_exit(1s) is none
     first.close_output()
     first.type_text(line(9, 30, "takedown", "c"))
-    expect first.wait_for_exit(1s) == 141 and first.stderr() == ""
+    expect first.wait_for_exit(1s) == 141 and first.stderr() == new_folder
     expect run_command("--state kept")
       == CommandResult { stdout: line(2, 30, "takedown", "c") + line(3, 30, "delete", "a") }
   })
@@ -356,7 +358,7 @@ test "a failed save prints nothing and names no line, and the next run recovers"
 
     expect first.wait_for_exit(1s) == 2 and first.stdout() == ""
     expect first.stderr()
-      == "coalesce: the state folder is unusable: \"kept/journal\": the disk is full\n"
+      == new_folder + "coalesce: the state folder is unusable: \"kept/journal\": the disk is full\n"
 
     set_disk_fault(:ok)
     expect run_command("--state kept", line(8, 20, "takedown", "b"))
@@ -425,7 +427,8 @@ test "--resend-after needs --state and a number that was given out" with scenari
 test "a resend that's lost is made by the next run, unless that's told otherwise" with scenarios {
   with_tool(() => {
     sent = [1, 2, 3].map(seq => line(seq, seq, "takedown", "a"))
-    expect run_command("--state kept", sent.join("")) == CommandResult { stdout: sent.join("") }
+    expect run_command("--state kept", sent.join(""))
+      == CommandResult { stdout: sent.join(""), stderr: new_folder }
     process = start_command("--state kept --resend-after 1")
     process.close_output()
     expect process.wait_for_exit(1s) == 141
