@@ -328,6 +328,9 @@ test "a signal sends what's held, and the next run doesn't repeat it" with scena
   })
 }
 
+const lost_to_closed_pipe = "coalesce: output was lost: it's closed; "
+  + "restart with --resend-after and the last number that the index kept\n"
+
 test "after output is lost, the next run sends it, and then what was held" with scenarios {
   with_tool(() => {
     first = start_command("--state kept")
@@ -335,7 +338,7 @@ test "after output is lost, the next run sends it, and then what was held" with 
     expect first.wait_for_exit(1s) is none
     first.close_output()
     first.type_text(line(9, 30, "takedown", "c"))
-    expect first.wait_for_exit(1s) == 141 and first.stderr() == new_folder
+    expect first.wait_for_exit(1s) == 141 and first.stderr() == new_folder + lost_to_closed_pipe
     expect run_command("--state kept")
       == CommandResult { stdout: line(2, 30, "takedown", "c") + line(3, 30, "delete", "a") }
   })
