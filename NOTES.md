@@ -37,6 +37,7 @@ None.
 19. No line is dropped or skipped without a word, unless it's blank. One message covers a row of
     repeats, which ends when a numbered line uses up its number.
 20. The output's numbers never start from 1 without a word, even if a first run is killed.
+21. With `--state`, a run whose output was lost says so, and says how to get it back.
 
 ## Other rules
 - The window runs from an item's first held change, and later ones don't extend it. A change made at

@@ -374,6 +374,9 @@ fn print_position(folder: Path) -> u8 {
 
 // Tests call this with small limits.
 pub fn main_with(limits: Limits) -> u8 {
+  // Rule 21. With --state, a run whose output was lost never ends without a word.
+  claim after run(options, _) returned :output_lost(_) { options.state is none or io.report called }
+
   options = cli.read<Options>("coalesce") catch e { return cli.report(e) }
   if options.position and options.state is some(folder) { return print_position(folder.path()) }
 

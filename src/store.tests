@@ -346,6 +346,39 @@ test "after output is lost, the next run sends it, and then what was held" with 
 
 type Trigger = takedown | end_of_input | bad_line | signal
 
+test "however output comes to be lost, the run says how to get it back" with scenarios {
+  with_tool(() => {
+    sent = line(1, 10, "takedown", "a")
+    expect run_command("--state kept", sent).stdout == sent
+    trigger: Trigger? = each(none, some(each(Trigger.all)))
+
+    // With no trigger, it's the recovery's own output that's lost.
+    process = start_command("--state kept --resend-after {if trigger is none { 0 } else { 1 }}")
+    if trigger is not none {
+      process.type_text(line(2, 20, "delete", "b"))
+      expect process.wait_for_exit(1s) is none
+    }
+
+    process.close_output()
+    match trigger {
+      some(:takedown) => process.type_text(line(3, 20, "takedown", "b"))
+      some(:end_of_input) => process.close_input()
+      some(:bad_line) => process.type_text("bad\n")
+      some(:signal) => process.signal(:term)
+      none => {}
+    }
+
+    expect process.wait_for_exit(1s) == 141 and process.stderr() == lost_to_closed_pipe
+    lost = match trigger {
+      some(:takedown) => line(2, 20, "takedown", "b")
+      some(_) => line(2, 20, "delete", "b")
+      none => ""
+    }
+
+    expect run_command("--state kept --resend-after 0") == CommandResult { stdout: sent + lost }
+  })
+}
+
 test "a failed save prints nothing and names no line, and the next run recovers" with scenarios {
   with_tool(() => {
     first = start_command("--state kept")

@@ -27,3 +27,9 @@ with subprocess.Popen([PROGRAM, "--state", "kept"], stdin=PIPE, stdout=PIPE, std
 resend = [PROGRAM, "--state", "kept", "--resend-after", "0"]
 run = subprocess.run(resend, input=b"", capture_output=True, timeout=60)
 assert (run.returncode, run.stdout, run.stderr) == (0, takedown(1) + takedown(2), b""), run
+
+# The same advice is given when the output's disk is full.
+with open("/dev/full", "wb") as full:
+    run = subprocess.run(resend, input=b"", stdout=full, stderr=PIPE, timeout=60)
+message = b"coalesce: output was lost: the disk is full" + ADVICE
+assert (run.returncode, run.stderr) == (101, message), run
