@@ -92,7 +92,10 @@ line. If a read fails before the first whole line, it only gives the reason.
 
 If it can't write its output, it stops reading and exits with 101, or 141 for a closed pipe. What it
 held is then lost, so it names no line. The same goes if it's killed outright, as by a second Ctrl-C.
-To lose nothing in those cases, use `--state`.
+To lose nothing in those cases, use `--state`, and restart with `--resend-after`. **`--state` alone
+doesn't bring back lines that were written but never read,** such as those left in a pipe when the
+index's loader dies. So with `--state`, a run whose output was lost says so, even for a closed pipe,
+and says to restart with `--resend-after` and the last number that the index kept.
 
 ## Surviving a kill
 `--state DIR` keeps what the next run needs in that folder, which is made if it's missing.
@@ -111,6 +114,10 @@ Two more options need `--state`, and can't be combined:
   works while a filter is running there.
 - `--resend-after N` starts the output at number N+1, with each old line exactly as it was, and then
   goes on as usual. At least the last 100,000 lines written are kept.
+
+**Give `--resend-after` at every start,** with the last number that the index kept, or 0 if it has
+none. The filter can't tell that a loader has died unless it has more to write. The option also guards
+against a mistyped folder, since a new one refuses any number above 0.
 
 The filter says why and exits with 2, having sent and changed nothing, if the folder is unusable,
 damaged or in use, if N is above the last number given out, or if line N+1 is no longer kept. If

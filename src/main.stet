@@ -348,7 +348,7 @@ fn explain(problem: StoreError) -> LogLine {
 }
 
 // Says how the run ended, and returns the exit code.
-fn report(outcome: Outcome, is_signaled: Bool) -> u8 {
+fn report(outcome: Outcome, is_signaled: Bool, has_state: Bool) -> u8 {
   match outcome {
     :end_of_input(_) if not is_signaled => 0
     :end_of_input(number) | :canceled(number) =>
@@ -357,8 +357,14 @@ fn report(outcome: Outcome, is_signaled: Bool) -> u8 {
       io.report(1, "coalesce: line {number}: {system.unquoted_line(reason)}")
     :unreadable(0, problem) => io.report(2, "coalesce: {problem}")
     :unreadable(number, problem) => io.report(2, "coalesce: {problem}; stopped after line {number}")
-    :output_lost(reason) =>
-      io.report(if reason is :closed { 141 } else { 101 }, "coalesce: output was lost: {reason}")
+    :output_lost(reason) => {
+      exit_code: u8 = if reason is :closed { 141 } else { 101 }
+      message: LogLine = "coalesce: output was lost: {reason}"
+
+      // Lines that were written may never have been read, and only the index knows which.
+      advice: LogLine = "restart with --resend-after and the last number that the index kept"
+      io.report(exit_code, if has_state { "{message}; {advice}" } else { message })
+    }
     :store_failed(problem) => io.report(2, "coalesce: {explain(problem)}")
   }
 }
@@ -367,7 +373,10 @@ fn print_position(folder: Path) -> u8 {
   claim never uses Stdin
   claim never uses files except [files.read, io.sync, io.sync_parent]
 
-  position = saved_position(folder) catch e { return report(:store_failed(e), is_signaled: false) }
+  position = saved_position(folder) catch e {
+    return report(:store_failed(e), is_signaled: false, has_state: true)
+  }
+
   Console.print(if position is some(seq) { "{seq}" } else { "none" })
   0
 }
@@ -382,8 +391,9 @@ pub fn main_with(limits: Limits) -> u8 {
 
   // A signal cancels the read, so `run` still sends what's held. The hour is for a slow reader.
   (outcome, received) = sockets.until_signal([:int, :term, :hup], 1h, () => run(options, limits))
-  if received is some(:pipe) { return 141 }  // `| head` needs no message.
-  exit_code = report(outcome, is_signaled: received is not none)
+  has_state = options.state is not none
+  if received is some(:pipe) and not has_state { return 141 }  // `| head` needs no message.
+  exit_code = report(outcome, received is not none, has_state)
 
   // If output was lost or saving failed, ending by the signal would look like a clean stop.
   if received is some(signal) and outcome is not :output_lost(_) | :store_failed(_) {

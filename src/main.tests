@@ -756,7 +756,7 @@ fn run_until_read_fails(take input: BrokenInput, window: Time, room: Int) -> Com
   with Stdin = take input, Stdout, Console = SmallDisk { room }, Log = FakeLog.new() {
     outcome = run(options_with(window), Limits {})
     CommandResult {
-      exit_code: report(outcome, is_signaled: false),
+      exit_code: report(outcome, is_signaled: false, has_state: false),
       stdout: Console.printed,
       stderr: Log.lines.map(line => "{line}\n").join(""),
     }
