@@ -229,6 +229,22 @@ test "once an item is created again, a contradiction is refused as usual" with s
   expect_run("", input, CommandResult { exit_code: 1, stdout: output, stderr })
 }
 
+test "a name may be repeated inside a field's value, but not in fields itself" with scenarios {
+  input = stream([
+    `{"at":0,"op":"update","shop":"ani","fields":{"x":{"k":1,"j":[{"a":null,"a":2}],"k":2}}}`,
+    `{"at":10,"op":"takedown","shop":"budi"}`,
+    `{"at":20,"op":"update","shop":"ani","fields":{"y":1,"y":2}}`,
+  ])
+
+  output = stream([
+    `{"at":10,"op":"takedown","shop":"budi"}`,
+    `{"at":10,"op":"update","shop":"ani","fields":{"x":{"k":1,"j":[{"a":null,"a":2}],"k":2}}}`,
+  ])
+
+  stderr = `coalesce: line 3: "fields.y": appears twice` + "\n"
+  expect_run("", input, CommandResult { exit_code: 1, stdout: output, stderr })
+}
+
 test "a stamp in microseconds stops the feed, and doesn't move the clock" with scenarios {
   input = stream([
     `{"at":1797000000000,"op":"update","shop":"ani","product":"kopi","by":-1,"stock":9}`,
