@@ -103,3 +103,83 @@ test "a damaged line is read or refused, and what's read can be written" (
   // The writer drops the whitespace inside a field's value.
   if not (new_byte is some(byte) and byte.is_space()) { expect parse(written) == entry }
 }
+
+fn with_value(value: Str) -> Text {
+  `{"at":4,"op":"update","shop":"s","product":"p","fields":{"x":`
+    + value
+    + `,"y":1},"by":-2,"stock":0}`
+}
+
+// There are few names, so that they're often repeated, and some are spelled in two ways.
+table Name    | spelling: Str {
+  plain       | `"k"`
+  escaped     | `"\u006b"`
+  empty       | `""`
+  high_half   | `"\ud800"`
+  low_half    | `"\udc00"`
+  like_a_line | `"at"`
+}
+
+type Value = null | number(Int) | text(Name) | list(List<Value>) | object(List<(Name, Value)>)
+
+fn Value.written(self) -> Text {
+  match self {
+    :null => "null"
+    :number(number) => "{number}"
+    :text(name) => name.spelling
+    :list(items) => "[" + items.map(item => item.written()).join(",") + "]"
+    :object(members) =>
+      "\{" + members.map(((name, value)) => "{name.spelling}:{value.written()}").join(",") + "}"
+  }
+}
+
+test "any JSON value is passed on as it was written" (value: Value) {
+  text = with_value(value.written())
+  expect reformatted(text) == text
+}
+
+test "a value may be nested 10,000 deep and no deeper, whether or not it repeats a name" {
+  (depth, name) = (each(100, 101, 9_999, 10_000, 10_001, 100_000), each("j", "k"))
+  lists = "[".repeat(depth - 1) + "]".repeat(depth - 1)
+  object = "\{\"k\":1,\"{name}\":2}"
+  text = with_value(
+    each(
+      "\{\"k\":1,\"{name}\":{lists}}",
+      "[".repeat(depth - 1) + object + "]".repeat(depth - 1),
+      object + ",\"z\":[{lists}]",
+    )
+  )
+
+  if depth <= 10_000 {
+    expect reformatted(text) == text
+  } else {
+    expect parse(text) fails Malformed { reason: "is nested too deeply" }
+  }
+}
+
+fn verdict(text: [u8]) -> Text {
+  _ = parse(text) catch e { return e.reason }
+  "no problem"
+}
+
+test "a repeated name in a value excuses no other fault, and changes no message" {
+  fault: [u8] = each(
+    `},"at":1,"at":1,"shop":"s"}`,
+    `},"at":1.0,"shop":"s"}`,
+    `},"at":1e30,"shop":"s"}`,
+    `},"at":1,"shop":"s","prodcut":"p"}`,
+    `},"at":1,"shop":"s","product":null}`,
+    `},"at":1,"shop":"\ud800"}`,
+    `},"at":1,"shop":"s","fields":{}}`,
+    `},"at":1,"shop":"s"} 1`,
+    `},"at":1}`,
+    `,"\u0078":1},"at":1,"shop":"s"}`,
+    `,"\ud800":1},"at":1,"shop":"s"}`,
+    `,"y":[1,]},"at":1,"shop":"s"}`,
+    concat([`,"y":"`, [0xff], `"},"at":1,"shop":"s"}`]),
+  )
+
+  without = verdict(concat([`{"op":"update","fields":{"x":{"k":1,"j":2}`, fault]))
+  expect without != "no problem"
+  expect verdict(concat([`{"op":"update","fields":{"x":{"k":1,"k":2}`, fault])) == without
+}

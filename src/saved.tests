@@ -46,7 +46,14 @@ test "a racing change that an earlier version accepted is still held after a rec
 }
 
 test "a saved snapshot keeps any field's value as it was written" {
-  value = each("null", "1.10e400", `"\ud800"`, `{"b":1,"a":2}`, "[".repeat(5000) + "]".repeat(5000))
+  value = each(
+    "null",
+    "1.10e400",
+    `"\ud800"`,
+    `{"b":1,"a":2}`,
+    `{"k":1,"j":[{"a":null,"a":2}],"k":2}`,
+    "[".repeat(5000) + "]".repeat(5000),
+  )
   members = `"at":1,"op":"update","shop":"a","fields":{"z":0,"a":` + value + "}}"
   :change(change) = lines.parse("\{" + members).event else panic("expected a change")
   var coalescer = Coalescer(9), sent = List<Change>()
