@@ -41,8 +41,12 @@ item by strings: a `shop`, a `shop` and a `product`, or those and a `variant`.
 | `takedown` | | The same, but it can't wait. It always goes out, and changes nothing if the item is already gone. |
 | `tick` | | Only moves the clock. It names no item, and isn't passed on. |
 
-`fields` is an object of any JSON values, and a field's latest value wins. A shop has no stock.
-The output has the same format, with `at` set to the time at which each line left.
+`fields` is an object of any JSON values that are nested at most 10,000 deep, and a field's latest
+value wins. A name may be repeated inside a value, which is passed on with all its members in their
+order. A deeper value, or a repeated member of the line or of `fields` itself, is malformed.
+
+A shop has no stock. The output has the same format, with `at` set to the time at which each line
+left.
 
 The clock is the latest `at` so far. The wall clock has no say, so **send ticks when the stream is
 quiet**, or held changes stay until the next line or the end of the input.

@@ -6,6 +6,9 @@ import ./sequence { Seq }
 // A stamp in milliseconds is below this until the year 5138, and one in microseconds is above it.
 const max_at = 99_999_999_999_999
 
+// How deep a field's value may be nested. The strict reader has the same limit.
+const max_value_depth = 10_000
+
 // A tick only moves the clock.
 pub type Event = tick(Time) | change(Change)
 
@@ -35,8 +38,12 @@ Line is Json {
 
 // An unknown member is refused, since it couldn't be merged and would otherwise be lost.
 pub fn parse(text: [u8]) -> Entry {
-  var line = json.decode_strict<Line>(text) catch e {
-    fail if has_wild_stamp(text) { wild_stamp() } else { malformed_json(e) }
+  var line = decode(text) catch e {
+    fail if e.cause is not :duplicate_name and has_wild_stamp(text) {
+      wild_stamp()
+    } else {
+      malformed_json(e)
+    }
   }
 
   if line.at > max_at { fail wild_stamp() }
@@ -63,6 +70,18 @@ pub fn parse(text: [u8]) -> Entry {
   Entry { seq: line.seq, event: :change(Change { at: line.at, item, action }) }
 }
 
+// Once the rest of a line has passed, the strict reader refuses a repeated name inside a field's
+// value, and calls it too deep if it's near the limit. The lenient one takes any value, and still
+// refuses a repeated member of the line or of `fields`.
+fn decode(text: [u8]) -> Line {
+  json.decode_strict<Line>(text) catch json.Error { cause: :duplicate_name | :too_deep, .. } {
+    line = json.decode<Line>(text)
+    limits = json.Options { allow_duplicates: true, max_depth: max_value_depth }
+    for _, value in line.fields else Map() { _ = json.parse_with(value.text(), limits) }
+    line
+  }
+}
+
 // The reader sees one line at a time, so the line number that it gives would mislead.
 fn malformed_json(error: json.Error) -> Malformed {
   Malformed { reason: error.public_message().replace(": line 1: ", ": ") }
@@ -74,7 +93,8 @@ fn wild_stamp() -> Malformed {
 
 // For a line that couldn't be decoded, whose `at` may be too large for an Int or even a float.
 fn has_wild_stamp(text: [u8]) -> Bool {
-  document = json.parse(text) catch _ { return false }
+  options = json.Options { allow_duplicates: true, keep_deeper_raw: true }
+  document = json.parse_with(text, options) catch _ { return false }
   at = document.at("at").json()
   at.get(0) is some('0'..='9') and (at.to_float() else F64.infinity()) > F64(max_at)
 }

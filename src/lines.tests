@@ -138,9 +138,11 @@ test "any JSON value is passed on as it was written" (value: Value) {
   expect reformatted(text) == text
 }
 
+fn deep_lists(depth: Int) -> Text { "[".repeat(depth) + "]".repeat(depth) }
+
 test "a value may be nested 10,000 deep and no deeper, whether or not it repeats a name" {
   (depth, name) = (each(100, 101, 9_999, 10_000, 10_001, 100_000), each("j", "k"))
-  lists = "[".repeat(depth - 1) + "]".repeat(depth - 1)
+  lists = deep_lists(depth - 1)
   object = "\{\"k\":1,\"{name}\":2}"
   text = with_value(
     each(
@@ -153,7 +155,7 @@ test "a value may be nested 10,000 deep and no deeper, whether or not it repeats
   if depth <= 10_000 {
     expect reformatted(text) == text
   } else {
-    expect parse(text) fails Malformed { reason: "is nested too deeply" }
+    expect parse(text) fails Malformed { reason: "is nested too deeply: the limit is 10000 levels" }
   }
 }
 
@@ -168,6 +170,8 @@ test "a repeated name in a value excuses no other fault, and changes no message"
     `},"at":1.0,"shop":"s"}`,
     `},"at":1e30,"shop":"s"}`,
     `},"at":1,"shop":"s","prodcut":"p"}`,
+    `},"at":1,"shop":"s","other":{"k":1,"k":2}}`,
+    `},"at":1,"shop":"s","other":` + deep_lists(20_000) + "}",
     `},"at":1,"shop":"s","product":null}`,
     `},"at":1,"shop":"\ud800"}`,
     `},"at":1,"shop":"s","fields":{}}`,
@@ -179,7 +183,8 @@ test "a repeated name in a value excuses no other fault, and changes no message"
     concat([`,"y":"`, [0xff], `"},"at":1,"shop":"s"}`]),
   )
 
-  without = verdict(concat([`{"op":"update","fields":{"x":{"k":1,"j":2}`, fault]))
+  start = `{"op":"update","fields":{"x":{"k":` + each("1", deep_lists(9_999))
+  without = verdict(concat([start, `,"j":2}`, fault]))
   expect without != "no problem"
-  expect verdict(concat([`{"op":"update","fields":{"x":{"k":1,"k":2}`, fault])) == without
+  expect verdict(concat([start, `,"k":2}`, fault])) == without
 }
