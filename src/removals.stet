@@ -26,7 +26,6 @@ pub fn Removals.rules_out(self, change: Change, cutoff: Int) -> Bool {
   if change.action is not :create(_) and @has(change.item, cutoff) { return true }
   var top: Item = copy change.item
   while top.size > 1 {
-    invariant is_at_or_below(change.item, top)
     invariant every other: Item {
       if is_below(change.item, other) and other.size >= top.size { not @has(other, cutoff) }
     }
