@@ -103,3 +103,20 @@ awk 'BEGIN {
 }' > shop
 "$PROGRAM" shop > merged
 check "the vanished shop" "$(cat merged)" ""
+
+# 300,000 products are taken down, and a sellout of each comes a millisecond before the window ends.
+awk 'BEGIN {
+  for (n = 0; n < 304999; n++) {
+    if (n < 300000) printf "{\"at\":%d,\"op\":\"takedown\",\"shop\":\"s\",\"product\":\"p%d\"}\n", n, n
+    if (n < 4999) continue
+    printf "{\"at\":%d,\"op\":\"update\",\"shop\":\"s\",\"product\":\"p%d\",", n, n - 4999
+    print "\"variant\":\"v\",\"by\":-1,\"stock\":0}"
+  }
+}' > races
+"$PROGRAM" races > merged 2> errors
+grep takedown races | cmp - merged
+check "the dropped lines" "$(grep -c 'dropped, since' errors)" 300000
+
+# Messages that can't be written change nothing.
+"$PROGRAM" races > unheard 2> /dev/full
+cmp unheard merged
