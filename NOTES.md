@@ -4,11 +4,13 @@
 None.
 
 ## Rules that must always hold
-1. Applying the output leaves exactly the same catalog as applying the input.
+1. Applying the output leaves exactly the same catalog as applying the input, without its dropped
+   lines.
 2. A variant never appears before its product or after that product's deletion. The same goes for a
    product and its shop.
 3. No change waits beyond the window, measured by the stream's own clock.
-4. Sellouts and takedowns go out at once, after the earlier changes that they depend on.
+4. Sellouts and takedowns go out at once, after the earlier changes that they depend on. Only
+   rule 16 can drop a sellout.
 5. A burst of changes to one item goes out as its net effect, and something created and deleted
    within the window vanishes altogether. With `--quiet`, a pause that long ends a burst of updates.
 6. Nothing that's held is lost when the input ends or turns out to be bad, or when the filter is
@@ -23,7 +25,8 @@ None.
 11. Repeating numbered lines never changes the output.
 12. With `--state`, however often the filter is killed, even while recovering, it's enough to send
     again all that follows the position, and to drop the output numbers that were already seen. The
-    index then ends with the feed's catalog, and never gets an item without its parent.
+    index then ends with the feed's catalog, and never gets an item without its parent. That's for a
+    true history, since a restart forgets what was just removed.
 13. No output number is ever skipped, or given to two different lines.
 14. With `--state`, all that the filter has accepted is saved whenever it waits for input.
 15. With `--quiet`, once an item has been quiet for that long, none of its updates is still held,

@@ -167,8 +167,9 @@ damaged.
 ## What's proved and what's tested
 These are proved of a single run, for any number of items and changes, any window, any quiet time or
 none, and any starting catalog. They assume that the accepted changes are a true history of that
-catalog, apart from takedowns of items that are already gone. The claims are in
-[src/filter.stet](src/filter.stet), and [src/meaning.stet](src/meaning.stet) defines their terms.
+catalog, apart from takedowns of items that are already gone. A change that's dropped doesn't count
+as accepted, or as input. The claims are in [src/filter.stet](src/filter.stet), and
+[src/meaning.stet](src/meaning.stet) defines their terms.
 - Once the input ends, the output has left the same items, fields and stock as the input.
 - Each change that goes out makes sense when it does. So no item appears before its shop or product,
   or after their deletion. Only a takedown can name such an item, and it then changes nothing.
@@ -183,13 +184,15 @@ catalog, apart from takedowns of items that are already gone. The claims are in
   a sellout, a takedown or so late that its own wait is already over.
 - Nothing stays held for an item that neither the input nor the output now has. So a new item that's
   deleted before its creation has gone out vanishes.
-- No change in a true history is refused as a contradiction, and a takedown never is, whatever came
-  before it.
+- No change in a true history is dropped or refused as a contradiction, and a takedown never is,
+  whatever came before it.
+- In any stream, true or not, a change is dropped just when it races with a removal, as described
+  above. It's then never held or sent, and doesn't stop the feed.
 
 These are proved of the command, in [src/main.stet](src/main.stet):
 - Each line that's read is handled once, in order, and none is read after a bad one.
 - Within a run, a repeat is skipped and a gap is refused, and neither changes what's held, what goes
-  out or the clock. No refused line uses up its number.
+  out or the clock. No refused line uses up its number. A dropped line does, and it moves the clock.
 - No line takes the clock past fourteen nines, and a malformed one changes nothing, not even the
   clock.
 - Without `--state`, each change that the filter gives out is printed once, in order, before the next
@@ -209,10 +212,12 @@ that are handed over to be saved. These steps of saving are proved:
 - The copy that's made for saving has just what's held, the clock, the window and the quiet time, and
   restoring that copy brings them back.
 - `--position` can't read standard input or write to a file.
+- A run whose output was lost doesn't end without a message.
 
-**Recovery is only tested too.** That covers saving the right things and reading them back, the index
-ending with the feed's catalog, noticing a repeat or a gap across runs, no output number being skipped
-or reused across runs, resending, the lock, noticing damage and the folder's size.
+**Recovery is only tested too.** That covers saving the right things and reading them back, a dropped
+line staying dropped, the index ending with the feed's catalog, noticing a repeat or a gap across runs,
+no output number being skipped or reused across runs, resending, the lock, noticing damage and the
+folder's size.
 [src/crashes.tests](src/crashes.tests) simulates kills, power cuts and disk faults in runs and in
 recoveries, and [test/kills.py](test/kills.py) kills the built program 30 times in a flash sale. No
 real power cut has been tried.
@@ -230,14 +235,19 @@ are only tested:
 - The order of unrelated items, the `at` on a line that waited, and that a sellout or a takedown
   doesn't pull along its parents' edits.
 - That a takedown goes out in place of its item's held deletion, and leaves a parent's to wait.
+- That changes which were held before a takedown don't go out after it, in a stream that isn't a true
+  history.
 - That every contradiction among the held changes is noticed.
 
 The tests apply generated histories to a plain catalog. Those have sellouts, late stamps, and
 takedowns of items that are listed or gone. The tests also compare each line and each refusal with a
 slow model of the filter, with and without a quiet time. Some histories go through the whole
 command, and end in a bad line, a signal, a failed read, a closed pipe or a full disk.
+[src/races.tests](src/races.tests) compares streams that race with removals with the same model,
+through a kill and a recovery.
 
 In one trial, it took 550,000 changes a second to 5,000 busy items, in 13 MB. With 450,000 items
 held at once, it took 75,000 a second, in 300 MB. On a faster machine, whose disk syncs in 0.2 ms,
 `--state` took those two loads at 570,000 a second in 13 MB, and 80,000 a second in 570 MB. It syncs
-once for each read of up to 64 KB, so on a slow disk that sets the pace.
+once for each read of up to 64 KB, so on a slow disk that sets the pace. Each removal is remembered
+for a window or two, and a million in one window took 130 MB.
