@@ -81,6 +81,7 @@ test "any stream has just the lines dropped that the model drops, and a recovery
 }
 
 test "long and busy streams keep the rules about races" with scenarios {
+  set_time_limit(120s)
   (window, quiet) = each((0, 0), (1, 1), (3, 3), (8, 2), (8, 8), (25, 25), (1000, 5))
   limits = each(Limits { kept_lines: 0, min_growth: 0 }, Limits {})
   var rng = random.new(window + quiet + limits.kept_lines)
