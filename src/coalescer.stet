@@ -42,7 +42,7 @@ pub type Coalescer {
     has_timers(@timers.items(), item, @held.get(item), @window, @quiet)
   }
 
-// Rules 3 and 15. When a creation or an update has to go out.
+// Rules 3 and 13. When a creation or an update has to go out.
 spec fn due_time(write: Write, window: Time, quiet: Time?) -> Int {
   if write.contents is :updated(_) and quiet is some(pause) {
     min(write.since.at + window, write.latest + pause)

@@ -1,4 +1,4 @@
-// Checks rules 12 and 13, by stopping the command in every way and resuming as README.md says.
+// Checks rules 10 and 11, by stopping the command in every way and resuming as README.md says.
 import json
 import random
 import sim

@@ -101,10 +101,10 @@ pub fn Filter.accept(edit self, take change: Change) -> Bool {
   claim @clock() == max((old self).clock(), (old change).at)
   claim @window() == (old self).window() and @quiet() == (old self).quiet()
 
-  // Rule 8. A takedown is never refused or dropped, whatever came before it.
+  // Rule 4. A takedown is never refused or dropped, whatever came before it.
   claim if (old change).action is :takedown { is_accepted }
 
-  // Rules 16 and 18. A change that races with a removal doesn't stop the feed, and the part of the
+  // Rule 14. A change that races with a removal doesn't stop the feed, and the part of the
   // filter that holds and sends changes never sees it.
   claim if (old self).is_racing(old change) {
     succeeds and not result and Coalescer.accept never called
@@ -133,7 +133,7 @@ pub fn Filter.accept(edit self, take change: Change) -> Bool {
   // Rule 5. Other changes wait, so that they can be merged or vanish.
   claim sends_nothing_early(old @coalescer, old @ready, old change, @coalescer, @ready)
 
-  // Rule 17. A change is only refused or dropped if there's a view in which the history makes no
+  // Rule 14. A change is only refused or dropped if there's a view in which the history makes no
   // sense, however that began.
   claim if not is_accepted {
     any view: View {
@@ -212,7 +212,7 @@ pub fn Filter.take_output(edit self) -> List<Change> {
     }
   }
 
-  // Rule 15. An item that has gone quiet has no update held, except as part of its creation.
+  // Rule 13. An item that has gone quiet has no update held, except as part of its creation.
   claim every item: Item {
     if @has_gone_quiet(item) { @coalescer.updated_at(item) is none }
   }

@@ -98,7 +98,7 @@ fn deliver(edit store: Store?, filter: Filter) {
   claim if fails StoreError(_) { store is not none }
   claim if store is none or succeeds { Stdout.flush called }
 
-  // Rules 13 and 14. All is saved, then written, and only then marked as written.
+  // Rules 11 and 12. All is saved, then written, and only then marked as written.
   claim if succeeds and store is some(saved) { saved.is_saved() }
   claim before write_lines(texts) { last Store.save returned saved and texts == saved[..] }
   claim before Store.mark_written(_) { write_lines returned _ }
@@ -129,7 +129,7 @@ spec fn lead(seq: Int?, last: Int?) -> Int {
 type Handling = accepted | dropped(at: Time) | repeat(Repeat) | blank
 
 fn pass_line(edit filter: Filter, edit sequence: Sequence, line: [u8]) -> Handling {
-  // A line is never skipped, unless it's blank or a repeat. Rule 18: one that's dropped still moves
+  // A line is never skipped, unless it's blank or a repeat. Rule 14: one that's dropped still moves
   // the clock and uses up its number.
   claim if succeeds
       and not line.trim().is_empty()
@@ -145,11 +145,11 @@ fn pass_line(edit filter: Filter, edit sequence: Sequence, line: [u8]) -> Handli
     }
   }
 
-  // Rule 9. No line takes the clock past fourteen nines, and a malformed one changes nothing.
+  // Rule 8. No line takes the clock past fourteen nines, and a malformed one changes nothing.
   claim filter.clock() <= max((old filter).clock(), 99_999_999_999_999)
   claim if fails Malformed(_) { identical(filter, old filter) }
 
-  // Rule 8. A well-formed takedown never stops the feed, unless its number is wrong or missing.
+  // Rule 4. A well-formed takedown never stops the feed, unless its number is wrong or missing.
   claim if lines.parse(line) returns entry
       and entry.event is :change(change)
       and change.action is :takedown
@@ -158,7 +158,7 @@ fn pass_line(edit filter: Filter, edit sequence: Sequence, line: [u8]) -> Handli
     succeeds
   }
 
-  // Rule 11. A repeat is skipped and a gap is refused, and neither changes anything.
+  // Rule 9. A repeat is skipped and a gap is refused, and neither changes anything.
   claim if not line.trim().is_empty() and lines.parse(line) returns entry {
     ahead = lead(entry.seq, (old sequence).last)
     if ahead != 1 {
@@ -217,7 +217,7 @@ fn pass_input(file: cli.FileOrDash?, edit filter: Filter, edit store: Store?) ->
       and Stdout.flush never returned :failed(_)
   }
 
-  // Rule 14. A read can only wait once all that came before it has been delivered.
+  // Rule 12. A read can only wait once all that came before it has been delivered.
   claim before io.Reader.read_line(reader, _) {
     reader.buffered().has('\n') or after pass_line(_, _, _) returned _ { deliver returned _ }
   }
@@ -228,7 +228,7 @@ fn pass_input(file: cli.FileOrDash?, edit filter: Filter, edit store: Store?) ->
       or after pass_line(_, _, _) returned :accepted | :dropped(_) { Store.add_input called }
   }
 
-  // Rule 10. The line that's named is the last that was handled, so it's safe to resume after it.
+  // Rule 7. The line that's named is the last that was handled, so it's safe to resume after it.
   claim match result {
     :end_of_input(number) => number == pass_line.calls.size
       and pass_line never failed
@@ -383,7 +383,7 @@ fn print_position(folder: Path) -> u8 {
 
 // Tests call this with small limits.
 pub fn main_with(limits: Limits) -> u8 {
-  // Rule 21. With --state, a run whose output was lost never ends without a word.
+  // Rule 7. With --state, a run whose output was lost never ends without a word.
   claim after run(options, _) returned :output_lost(_) { options.state is none or io.report called }
 
   options = cli.read<Options>("coalesce") catch e { return cli.report(e) }

@@ -1,5 +1,5 @@
-// A slow filter, written from NOTES.md. It keeps each waiting change as it came, in one list, and
-// only adds them up as they leave. It calls none of the filter's code.
+// A slow filter, written from README.md and NOTES.md. It keeps each waiting change as it came, in
+// one list, and only adds them up as they leave. It calls none of the filter's code.
 import ./catalog { Catalog }
 import ./change { Action, Adjustment, Change, Fields, Item, Listing, Time, Update }
 import ./histories { is_at_or_below, is_sellout_or_takedown }

@@ -1,4 +1,4 @@
-// Checks rules 16 to 18 in NOTES.md, on streams that aren't true histories.
+// Checks rule 14 in NOTES.md, on streams that aren't true histories.
 import random
 import server/scenarios { CommandResult, run_command, start_command }
 import ./change { Change, Item, Time }

@@ -27,7 +27,7 @@ fn is_fresh(index: Catalog, item: Item, past: [Catalog], changes: [Change], cuto
   true
 }
 
-// Rules 1 to 4, 6 and 8. `Catalog.apply` fails if an item comes without its parent.
+// Rules 1 to 4 and 6. `Catalog.apply` fails if an item comes without its parent.
 fn check_rules(history: History, window: Time, quiet: Time? = none) {
   var coalescer = Coalescer(window, quiet), index = history.start
   var past: List<Catalog> = [history.start], clock = 0
@@ -199,7 +199,7 @@ test "long and busy histories keep the rules" {
   for _ in 0..60 { check_all(histories.busy_steps(edit rng, 80), window) }
 }
 
-// Rule 15. Once an item has been quiet, the index shows it as the catalog has it, unless it was
+// Rule 13. Once an item has been quiet, the index shows it as the catalog has it, unless it was
 // created less than a window ago.
 fn check_quiet_items(history: History, window: Time, quiet: Time) {
   var coalescer = Coalescer(window, quiet), catalog = copy history.start, index = copy history.start

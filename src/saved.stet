@@ -12,7 +12,7 @@ pub data Output { after: Seq, lines: List<Text> = [] } where after + lines.size 
 pub fn Output.last(self) -> Seq { @after + @lines.size }
 
 pub fn Output.add(edit self, take changes: List<Change>) {
-  // Rule 13. Each change gets the next number, and the earlier lines keep theirs.
+  // Rule 11. Each change gets the next number, and the earlier lines keep theirs.
   claim @after == old @after and @lines.size == (old @lines).size + (old changes).size
   claim every n, line in old @lines { @lines[n] == line }
   claim every n, change in old changes {

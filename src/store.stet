@@ -147,7 +147,7 @@ pub spec fn Store.is_saved(self) -> Bool { @accepted.is_empty() and @output.line
 
 // Saves all that was added, and returns the lines that can now be printed.
 pub fn Store.save(edit self, filter: Filter) -> List<Text> {
-  // Rule 13. The numbers go on from where they were, and no line comes out without being saved.
+  // Rule 11. The numbers go on from where they were, and no line comes out without being saved.
   claim @output.last() == (old @output).last()
   claim if succeeds { @is_saved() and result == (old @output).lines }
   claim if succeeds and not (old self).is_saved() { Journal.append returned _ }
