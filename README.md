@@ -28,6 +28,7 @@ with `at` 5000, and not 30000. TIME is written like the window.
 - Creations and deletions wait for their window, and so do updates that are merged into a creation.
 - Lines that fall due in the same millisecond leave by their first change's stamp, and then its
   arrival. So does all that's still held when the filter stops.
+- Since `--quiet` holds less, fewer wrong stocks are noticed.
 
 ## The stream
 Each line is a JSON object with `at`, the time in whole milliseconds, and `op`. A change names its
@@ -96,13 +97,15 @@ line. If a read fails before the first whole line, it only gives the reason.
 
 If it can't write its output, it stops reading and exits with 101, or 141 for a closed pipe. What it
 held is then lost, so it names no line. The same goes if it's killed outright, as by a second Ctrl-C.
+SIGQUIT counts as being killed outright. Output that fills its disk can end in half a line.
 To lose nothing in those cases, use `--state`, and restart with `--resend-after`. **`--state` alone
 doesn't bring back lines that were written but never read,** such as those left in a pipe when the
 index's loader dies. So with `--state`, a run whose output was lost says so, even for a closed pipe,
 and says to restart with `--resend-after` and the last number that the index kept.
 
 ## Surviving a kill
-`--state DIR` keeps what the next run needs in that folder, which is made if it's missing.
+`--state DIR` keeps what the next run needs in that folder, which is made if it's missing. If
+`--state` is given twice, the last one counts.
 - Every change then needs a `seq`, though a tick doesn't. The last one accepted carries over between
   runs. The clock starts afresh, the window may differ, and `--quiet` may be added, changed or left
   out.
