@@ -2,21 +2,18 @@
 import json
 import random
 import sim
-import server/scenarios { CommandResult, main_host, run_command, start_command }
+import server/scenarios { CommandResult, main_host, run_command }
 import ./catalog { Catalog }
 import ./change { Change }
+import ./command { run_slowly, with_limits }
 import ./histories { Step, history_of }
 import ./lines
-import ./main
 import ./model { Model }
 import ./store { Limits }
-import ./texts { line_of, numbered, without_shop_stock }
+import ./texts { numbered_from, without_shop_stock }
 
 // With these limits, the journal is rewritten every few lines.
-fn with_tool(scene: fn()) {
-  limits = Limits { kept_lines: 3, min_growth: 0 }
-  scenarios.run(() => main.main_with(limits), autostart: false, scene)
-}
+const small = Limits { kept_lines: 3, min_growth: 0 }
 
 // A feed whose lines are numbered from 0, and the catalog that it leads to from an empty one.
 data Feed { changes: List<Change>, catalog: Catalog }
@@ -29,10 +26,6 @@ fn feed_of(steps: [Step]) -> Feed {
   var catalog = Catalog {}
   for change in changes { catalog.apply(change) }
   Feed { changes, catalog }
-}
-
-fn numbered_from(first: Int, changes: [Change]) -> List<Text> {
-  List.filled_by(changes.size, n => numbered(line_of(changes[n]), first + n))
 }
 
 fn Feed.after_position(self) -> List<Text> {
@@ -76,21 +69,8 @@ fn Index.finish(edit self, feed: Feed) {
   expect @catalog == feed.catalog
 }
 
-fn quiet_option(quiet: u8?) -> Text {
-  if quiet is some(ms) { "--quiet {ms}ms" } else { "" }
-}
-
-// Runs the filter on these lines, two at a time, and returns its output.
-fn run_slowly(input: [Text], window: Int, quiet: u8?, is_killed: Bool) -> Text {
-  process = start_command("--state kept -w {window}ms {quiet_option(quiet)}")
-  for pair in input.chunks(2) {
-    process.type_text(pair.join(""))
-    _ = process.wait_for_exit(1s)
-  }
-
-  if is_killed { process.signal(:kill) } else { process.close_input() }
-  expect process.wait_for_exit(1h) is not none
-  process.stdout()
+fn arguments(window: Int, quiet: u8?) -> Text {
+  "--state kept -w {window}ms" + if quiet is some(ms) { " --quiet {ms}ms" } else { "" }
 }
 
 test "after a kill at any line, the next run sends just what a clean stop would have" (
@@ -105,11 +85,11 @@ test "after a kill at any line, the next run sends just what a clean stop would 
   sent = model.out.size
   model.flush()
   expected = numbered_from(1, model.out)
-  with_tool(() => {
-    expect run_slowly(feed.after_position(), window, quiet, is_killed: true)
+  with_limits(small, () => {
+    expect run_slowly(arguments(window, quiet), feed.after_position(), is_killed: true).stdout
       == expected[..sent].join("")
     expect feed.after_position() == []
-    expect run_command("--state kept -w 1ms {quiet_option(next_quiet)}")
+    expect run_command(arguments(1, next_quiet))
       == CommandResult { stdout: expected[sent..].join("") }
   })
 }
@@ -120,11 +100,11 @@ test "whatever fails in a run or in its recovery, the index ends with the catalo
   feed = feed_of(histories.busy_steps(edit rng, 12))
   input = numbered_from(0, feed.changes)
   quiet: u8? = each(none, some(2))
-  with_tool(() => {
+  with_limits(small, () => {
     // The second run gets the whole feed, since asking for the position could fail too.
     outputs = simulate(() => [
-      run_slowly(input[..10], 12, quiet, is_killed: true),
-      run_slowly(input, 3, none, is_killed: false),
+      run_slowly(arguments(12, quiet), input[..10], is_killed: true).stdout,
+      run_slowly(arguments(3, none), input, is_killed: false).stdout,
     ])
     for output in outputs { index.load(output) }
     index.finish(feed)
@@ -140,14 +120,14 @@ test "however often it's killed, even while recovering, the index ends with the 
   set_time_limit(120s)
   feed = feed_of(steps)
   var index = Index {}
-  with_tool(() => {
+  with_limits(small, () => {
     for run, operation in kills {
       quiet = quiet_times.get(run) else none
       input = feed.after_position()
       (output, _) = sim.pause_at_file_operation(
         1 + Int(operation),
         1m,
-        () => run_slowly(input, window, quiet, is_killed: false),
+        () => run_slowly(arguments(window, quiet), input, is_killed: false).stdout,
         _ => scenarios.kill(),
       )
 

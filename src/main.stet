@@ -403,7 +403,7 @@ pub fn main_with(limits: Limits) -> u8 {
   exit_code
 }
 
-fn main() -> u8 {
+pub fn main() -> u8 {
   // Ending by a signal without a word would look like being killed, with changes lost.
   claim before Signals.exit_with_signal(_) { io.report called }
 

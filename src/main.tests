@@ -4,13 +4,10 @@ import system { FakeLog, FakeStdin, FsError }
 import unix
 import server/scenarios { CommandResult, becomes_true, run_command, start_command }
 import ./change { Action, Fields, Listing, Time, Update }
+import ./command { Trigger, expect_run, with_tool }
 import ./histories { Small, Step, history_of }
 import ./model { Model }
 import ./texts { dropped, line_of, numbered, skipping, stream, without_shop_stock }
-
-fn with_tool(scene: fn()) {
-  scenarios.run(main, autostart: false, files: [("in", sale(0, 4) + sale(4999, 3))], scene)
-}
 
 fn adjustment(at: Int, change_by: Int, stock: Int) -> Text {
   `{"at":`
@@ -24,7 +21,7 @@ fn adjustment(at: Int, change_by: Int, stock: Int) -> Text {
 fn sale(at: Int, stock: Int) -> Text { adjustment(at, -1, stock) }
 
 test "it reads a file or standard input, with a window of 5 seconds unless told" with scenarios {
-  with_tool(() => {
+  with_tool(files: [("in", sale(0, 4) + sale(4999, 3))], () => {
     expect run_command("in") == CommandResult { stdout: adjustment(4999, -2, 3) }
     expect run_command("--window 1.5s in")
       == CommandResult { stdout: sale(1500, 4) + sale(4999, 3) }
@@ -58,10 +55,6 @@ test "a bad line ends the run, after all that came before it has gone out" with 
         stderr: "coalesce: line 4: the item already exists\n",
       }
   })
-}
-
-fn expect_run(arguments: Str, input: Str, expected: CommandResult) {
-  with_tool(() => { expect run_command(arguments, input: input) == expected })
 }
 
 test "a takedown goes out in place of the seller's deletion, and the feed goes on" with scenarios {
@@ -437,7 +430,7 @@ test "the quiet time runs from the highest stamp, and a repeat doesn't count" wi
 }
 
 test "the quiet time is rounded down, and can't outlast the window" with scenarios {
-  with_tool(() => {
+  with_tool(files: [("in", sale(0, 4) + sale(4999, 3))], () => {
     expect run_command("--quiet 1999us in") == CommandResult { stdout: sale(1, 4) + sale(4999, 3) }
     expect run_command("-w 1s --quiet 1h in")
       == CommandResult { stdout: sale(1000, 4) + sale(4999, 3) }
@@ -453,7 +446,7 @@ test "a negative or unreadable quiet time is a wrong option" with scenarios {
 }
 
 test "a wrong command line or a missing file exits with 2" with scenarios {
-  with_tool(() => {
+  with_tool(files: [("in", sale(0, 4) + sale(4999, 3))], () => {
     expect run_command("x")
       == CommandResult { exit_code: 2, stderr: "coalesce: \"x\": no such file or folder\n" }
     expect run_command("--window=-1s in").exit_code == 2
@@ -662,36 +655,29 @@ test "each signal sends all that's held of a long history" with scenarios {
   })
 }
 
-type Finale = close_input | bad_line | signal
-
 test "however a run ends, it only names a line or succeeds if its reader got everything" (
   steps: List<Step>,
   window: u8,
-  finale: Finale,
 ) with scenarios {
   var model = Model(window)
   input = input_of(history_of(steps).changes, edit model)
-  is_lost = rest_of(model) != model.out.map(line_of).join("")
+  trigger = each(Trigger.all)
+  is_lost = trigger is :takedown or rest_of(model) != model.out.map(line_of).join("")
   with_tool(() => {
     process = start_command("-w {window}ms")
     process.type_text(input)
     expect process.wait_for_exit(1s) is none
 
     process.close_output()
-    match finale {
-      :close_input => process.close_input()
-      :bad_line => process.type_text("bad\n")
-      :signal => process.signal(:term)
-    }
-
-    expect process.wait_for_exit(1s) == match finale {
+    trigger.pull(process, seq: 1)
+    expect process.wait_for_exit(1s) == match trigger {
       _ if is_lost => 141
-      :close_input => 0
+      :takedown | :end_of_input => 0
       :bad_line => 1
       :signal => 143
     }
 
-    expect process.stderr().contains("line") == (not is_lost and finale is not :close_input)
+    expect process.stderr().contains("line") == (not is_lost and trigger is not :end_of_input)
   })
 }
 

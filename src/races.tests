@@ -1,13 +1,13 @@
 // Checks rule 14 in NOTES.md, on streams that aren't true histories.
 import random
-import server/scenarios { CommandResult, run_command, start_command }
+import server/scenarios { CommandResult, run_command }
 import ./change { Change, Item, Time }
+import ./command { run_slowly, with_limits }
 import ./filter { Filter }
 import ./histories { Step, busy_steps, heedless_changes, is_at_or_below }
-import ./main
 import ./model { Model }
 import ./store { Limits }
-import ./texts { dropped, line_of, new_folder, numbered, without_shop_stock }
+import ./texts { dropped, new_folder, numbered_from, without_shop_stock }
 
 // What a moderator relies on. For a window after a takedown, the index hears nothing more of that
 // item or of what's below it, unless it's taken down or listed again.
@@ -39,33 +39,27 @@ test "whatever follows a takedown, its item isn't back in the index within the w
 // Sends the changes that the model doesn't refuse, two at a time, and then kills the command and
 // lets it recover. With small limits, what's held is often saved as a snapshot.
 fn check_drops(changes: [Change], window: Time, quiet: Time, limits: Limits) {
-  var model = Model(window, quiet), input = List<Text>(), drops = List<Int>()
+  var model = Model(window, quiet), input = List<Change>(), drops = List<Int>()
   for change in changes.map(without_shop_stock) {
     var next = copy model
     verdict = next.handle(change)
     if verdict is :refused { continue }
     model = next
-    input.push(numbered(line_of(change), input.size + 1))
+    input.push(change)
     if verdict is :dropped { drops.push(input.size) }
   }
 
   sent = model.out.size
   model.flush()
-  var output = List<Text>()
-  for change in model.out { output.push(numbered(line_of(change), output.size + 1)) }
-
-  scenarios.run(() => main.main_with(limits), autostart: false, () => {
-    process = start_command("--state kept -w {window}ms --quiet {quiet}ms")
-    expect process.wait_for_exit(1s) is none
-    for pair in input.chunks(2) {
-      process.type_text(pair.join(""))
-      expect process.wait_for_exit(1s) is none
+  output = numbered_from(1, model.out)
+  with_limits(limits, () => {
+    arguments = "--state kept -w {window}ms --quiet {quiet}ms"
+    expect run_slowly(arguments, numbered_from(1, input), is_killed: true) == CommandResult {
+      exit_code: 137,
+      stdout: output[..sent].join(""),
+      stderr: new_folder + dropped(drops),
     }
 
-    process.signal(:kill)
-    expect process.wait_for_exit(1s) == 137
-    expect process.stdout() == output[..sent].join("")
-      and process.stderr() == new_folder + dropped(drops)
     expect run_command("--state kept --position").stdout
       == if input.is_empty() { "none\n" } else { "{input.size}\n" }
     expect run_command("--state kept") == CommandResult { stdout: output[sent..].join("") }

@@ -4,14 +4,8 @@ import server/scenarios {
   CommandResult, main_host, read_file_bytes, remove_file, run_command, set_disk_fault,
   start_command, write_file,
 }
-import ./main
+import ./command { Trigger, with_limits, with_tool }
 import ./texts { dropped, new_folder, skipping, stream }
-
-fn with_limits(limits: Limits, scene: fn()) {
-  scenarios.run(() => main.main_with(limits), autostart: false, scene)
-}
-
-fn with_tool(scene: fn()) { with_limits(Limits {}, scene) }
 
 test "the numbers carry over from run to run, and the clock doesn't" with scenarios {
   with_tool(() => {
@@ -344,8 +338,6 @@ test "after output is lost, the next run sends it, and then what was held" with 
   })
 }
 
-type Trigger = takedown | end_of_input | bad_line | signal
-
 test "however output comes to be lost, the run says how to get it back" with scenarios {
   with_tool(() => {
     sent = line(1, 10, "takedown", "a")
@@ -360,14 +352,7 @@ test "however output comes to be lost, the run says how to get it back" with sce
     }
 
     process.close_output()
-    match trigger {
-      some(:takedown) => process.type_text(line(3, 20, "takedown", "b"))
-      some(:end_of_input) => process.close_input()
-      some(:bad_line) => process.type_text("bad\n")
-      some(:signal) => process.signal(:term)
-      none => {}
-    }
-
+    if trigger is some(chosen) { chosen.pull(process, seq: 3) }
     expect process.wait_for_exit(1s) == 141 and process.stderr() == lost_to_closed_pipe
     lost = match trigger {
       some(:takedown) => line(2, 20, "takedown", "b")
@@ -385,13 +370,7 @@ test "a failed save prints nothing and names no line, and the next run recovers"
     first.type_text(line(7, 10, "delete", "a"))
     expect first.wait_for_exit(1s) is none
     set_disk_fault(:full)
-    match each(Trigger.all) {
-      :takedown => first.type_text(line(8, 20, "takedown", "b"))
-      :end_of_input => first.close_input()
-      :bad_line => first.type_text("bad\n")
-      :signal => first.signal(:term)
-    }
-
+    each(Trigger.all).pull(first, seq: 8)
     expect first.wait_for_exit(1s) == 2 and first.stdout() == ""
     expect first.stderr()
       == new_folder + "coalesce: the state folder is unusable: \"kept/journal\": the disk is full\n"

@@ -49,6 +49,10 @@ pub fn stream(texts: [Str]) -> Text { texts.join("\n") + "\n" }
 
 pub fn numbered(line: Str, seq: Int) -> Text { "\{\"seq\":{seq},{line[1..]}" }
 
+pub fn numbered_from(first: Int, changes: [Change]) -> List<Text> {
+  List.filled_by(changes.size, n => numbered(line_of(changes[n]), first + n))
+}
+
 // What the command says of the lines with these numbers.
 pub fn dropped(numbers: [Int]) -> Text {
   numbers.map(n => "coalesce: line {n}: dropped, since its item was just removed\n").join("")
