@@ -1,8 +1,6 @@
-fn fields(text: Str) -> Fields { json.decode<Fields>(text) }
+import ./samples { moved }
 
-fn moved(before: Stock, after: Stock) -> Update {
-  Update { fields: Map(), adjustment: Adjustment { before, after } }
-}
+fn fields(text: Str) -> Fields { json.decode<Fields>(text) }
 
 test "the later value of a field wins, and the other fields stay" {
   var update = Update { fields: fields(`{"name":"Batik","price":90}`), adjustment: none }

@@ -1,16 +1,8 @@
 import json
-import ./change { Adjustment, Listing, Stock, Update }
-
-// Items are written as in "toko/batik/xl".
-fn on(at: Time, path: Str, take action: Action) -> Change {
-  Change { at, item: path.split('/').map(id => copy id), action }
-}
+import ./change { Listing, Stock, Update }
+import ./samples { moved, on }
 
 fn created(stock: Stock = 0) -> Action { :create(Listing { fields: Map(), stock }) }
-
-fn moved(before: Stock, after: Stock) -> Action {
-  :update(Update { fields: Map(), adjustment: Adjustment { before, after } })
-}
 
 fn priced(price: Int) -> Action {
   :update(Update { fields: Map.of_pairs([("price", json.encode_raw(price))]), adjustment: none })
@@ -62,8 +54,8 @@ test "a variant that's stamped before its product still follows it" {
 test "after a stamp from far in the future, changes pass at once instead of being stuck" {
   var coalescer = Coalescer(10), out = List<Change>()
   coalescer.advance(Int.max_value(), edit out)
-  coalescer.accept(on(5, "s/p/v", moved(9, 7)), edit out)
-  expect out == [on(Int.max_value(), "s/p/v", moved(9, 7))]
+  coalescer.accept(on(5, "s/p/v", :update(moved(9, 7))), edit out)
+  expect out == [on(Int.max_value(), "s/p/v", :update(moved(9, 7)))]
 }
 
 test "the end of the input sends what's held" {
@@ -81,13 +73,13 @@ test "a sellout pulls along the creations that it needs, and nothing else" {
     on(1, "s/p", created()),
     on(2, "s/p/other", created(3)),
     on(3, "s/p/v", created(5)),
-    on(4, "s/p/v", moved(5, 2)),
-    on(5, "s/p/v", moved(2, 0)),
+    on(4, "s/p/v", :update(moved(5, 2))),
+    on(5, "s/p/v", :update(moved(2, 0))),
   ])
     == [
       on(5, "s/p", created()),
       on(5, "s/p/v", created(2)),
-      on(5, "s/p/v", moved(2, 0)),
+      on(5, "s/p/v", :update(moved(2, 0))),
       on(10, "s", priced(1)),
       on(12, "s/p/other", created(3)),
     ]
@@ -95,10 +87,15 @@ test "a sellout pulls along the creations that it needs, and nothing else" {
 
 test "a restock doesn't hide a sellout, whether it comes before or after" {
   expect output_of([
-    on(0, "s/p", moved(0, 5)),
-    on(1, "s/p", moved(5, 0)),
-    on(2, "s/p", moved(0, 5)),
-  ]) == [on(1, "s/p", moved(0, 5)), on(1, "s/p", moved(5, 0)), on(12, "s/p", moved(0, 5))]
+    on(0, "s/p", :update(moved(0, 5))),
+    on(1, "s/p", :update(moved(5, 0))),
+    on(2, "s/p", :update(moved(0, 5))),
+  ])
+    == [
+      on(1, "s/p", :update(moved(0, 5))),
+      on(1, "s/p", :update(moved(5, 0))),
+      on(12, "s/p", :update(moved(0, 5))),
+    ]
 }
 
 test "a takedown drops the edits of its item and all that's held below it" {
@@ -136,8 +133,16 @@ test "a takedown of an item that has vanished still follows its new shop" {
 }
 
 test "a change that follows a sellout gets a whole window" {
-  expect output_of([on(0, "s/p", moved(2, 1)), on(1, "s/p", moved(1, 0)), on(5, "s/p", priced(1))])
-    == [on(1, "s/p", moved(2, 1)), on(1, "s/p", moved(1, 0)), on(15, "s/p", priced(1))]
+  expect output_of([
+    on(0, "s/p", :update(moved(2, 1))),
+    on(1, "s/p", :update(moved(1, 0))),
+    on(5, "s/p", priced(1)),
+  ])
+    == [
+      on(1, "s/p", :update(moved(2, 1))),
+      on(1, "s/p", :update(moved(1, 0))),
+      on(15, "s/p", priced(1)),
+    ]
 }
 
 test "a change that contradicts what's held is refused" {
@@ -148,8 +153,14 @@ test "a change that contradicts what's held is refused" {
   expect output_of([on(0, "s/p", created()), on(1, "s/p/v", priced(1))]) fails :no_item
   expect output_of([on(0, "s/p", priced(1)), on(1, "s/p", created())]) fails :exists
   expect output_of([on(0, "s/p/v", created()), on(1, "s/p", created())]) fails :exists
-  expect output_of([on(0, "s/p", created(5)), on(1, "s/p", moved(4, 0))]) fails :wrong_stock
-  expect output_of([on(0, "s/p", moved(9, 5)), on(1, "s/p", moved(4, 3))]) fails :wrong_stock
+  expect output_of([
+    on(0, "s/p", created(5)),
+    on(1, "s/p", :update(moved(4, 0))),
+  ]) fails :wrong_stock
+  expect output_of([
+    on(0, "s/p", :update(moved(9, 5))),
+    on(1, "s/p", :update(moved(4, 3))),
+  ]) fails :wrong_stock
 }
 
 test "an item that never goes quiet is still sent when its window ends" {
@@ -163,7 +174,11 @@ test "a late update doesn't shorten the quiet time, but does win a tie" {
 }
 
 test "an update that follows a sellout gets a whole quiet time" {
-  changes = [on(0, "s/p", moved(2, 1)), on(1, "s/p", moved(1, 0)), on(2, "s/p", priced(1))]
+  changes = [
+    on(0, "s/p", :update(moved(2, 1))),
+    on(1, "s/p", :update(moved(1, 0))),
+    on(2, "s/p", priced(1)),
+  ]
   expect output_of(changes, quiet: 3).last() == on(5, "s/p", priced(1))
 }
 

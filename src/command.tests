@@ -2,7 +2,7 @@
 import server/scenarios { CommandResult, HostProcess, run_command, start_command }
 import ./main
 import ./store { Limits }
-import ./texts { numbered }
+import ./texts { shop_line }
 
 pub fn with_tool(files: [(Str, [u8])] = [], scene: fn()) {
   scenarios.run(main.main, autostart: false, files: files, scene)
@@ -37,7 +37,7 @@ pub type Trigger = takedown | end_of_input | bad_line | signal
 // The takedown is of shop "b" at time 20, and has this number.
 pub fn Trigger.pull(self, process: HostProcess, seq: Int) {
   match self {
-    :takedown => process.type_text(numbered(`{"at":20,"op":"takedown","shop":"b"}`, seq) + "\n")
+    :takedown => process.type_text(shop_line(seq, 20, :takedown, "b"))
     :end_of_input => process.close_input()
     :bad_line => process.type_text("bad\n")
     :signal => process.signal(:term)

@@ -1,12 +1,8 @@
-import ./change { Adjustment }
+import ./samples { moved }
 
 fn stamp(at: Time) -> Stamp { Stamp { at, arrival: 0 } }
 
 fn stocked(stock: Stock) -> Listing { Listing { fields: Map(), stock } }
-
-fn moved(before: Stock, after: Stock) -> Update {
-  Update { fields: Map(), adjustment: Adjustment { before, after } }
-}
 
 test "updates fold into a creation, which keeps its place in time" {
   var held = Held()

@@ -3,8 +3,8 @@ fn reformatted(text: Str) -> Text {
   format(change)
 }
 
-fn problem(members: Str) -> Text {
-  _ = parse("\{{members}}") catch e { return e.reason }
+fn problem(text: [u8]) -> Text {
+  _ = parse(text) catch e { return e.reason }
   "no problem"
 }
 
@@ -31,7 +31,7 @@ test "a line of any kind may have a whole number of up to fourteen digits as its
   members = "\"at\":1,\"op\":\"{kind.name}\"" + if kind is :tick { "" } else { `,"shop":"s"` }
   for seq in [0, 7, 99_999_999_999_999] { expect parse("\{\"seq\":{seq},{members}}").seq == seq }
   for seq in ["-1", "100000000000000", "1e999", "1.5", `"7"`, "null"] {
-    expect problem("\"seq\":{seq},{members}").starts_with(`"seq": `)
+    expect problem("\{\"seq\":{seq},{members}}").starts_with(`"seq": `)
   }
 }
 
@@ -43,18 +43,19 @@ test "an adjustment gives the stock before and after" {
 }
 
 test "a line that's wrong is refused with the reason" {
-  expect problem(`"op":"tick"`) == `"at": is needed`
-  expect problem(`"at":-1,"op":"tick"`).contains("at")
-  expect problem(`"at":1,"op":"rename"`).contains("op")
-  expect problem(`"at":1,"op":"delete","shop":""`).contains("can't be empty")
-  expect problem(`"at":1,"op":"delete","shop":"s","prodcut":"p"`).contains("Did you mean product?")
-  expect problem(`"at":1,"op":"delete","shop":"s","x y":"p"`)
+  expect problem(`{"op":"tick"}`) == `"at": is needed`
+  expect problem(`{"at":-1,"op":"tick"}`).contains("at")
+  expect problem(`{"at":1,"op":"rename"}`).contains("op")
+  expect problem(`{"at":1,"op":"delete","shop":""}`).contains("can't be empty")
+  expect problem(`{"at":1,"op":"delete","shop":"s","prodcut":"p"}`)
+    .contains("Did you mean product?")
+  expect problem(`{"at":1,"op":"delete","shop":"s","x y":"p"}`)
     == `"x y": the name at column 34 isn't allowed here`
-  expect problem(`"at":1,"op":"tick","shop":"s"`).contains("a tick has only")
-  expect problem(`"at":1,"op":"delete"`).contains(`needs its "shop"`)
-  expect problem(`"at":1,"op":"delete","shop":"s","variant":"v"`).contains(`needs its "product"`)
-  expect problem(`"at":1,"op":"delete","shop":"s","fields":{}`).contains("only a create")
-  expect problem(`"at":1,"op":"create","shop":"s","stock":1`) == "a shop has no stock"
+  expect problem(`{"at":1,"op":"tick","shop":"s"}`).contains("a tick has only")
+  expect problem(`{"at":1,"op":"delete"}`).contains(`needs its "shop"`)
+  expect problem(`{"at":1,"op":"delete","shop":"s","variant":"v"}`).contains(`needs its "product"`)
+  expect problem(`{"at":1,"op":"delete","shop":"s","fields":{}}`).contains("only a create")
+  expect problem(`{"at":1,"op":"create","shop":"s","stock":1}`) == "a shop has no stock"
 }
 
 test "a line of any kind is refused for its stamp just if that's over fourteen nines" {
@@ -65,26 +66,27 @@ test "a line of any kind is refused for its stamp just if that's over fourteen n
   // The least and the most that has so many digits, well past what an Int or a float can hold.
   for digits in 1..=320 {
     for at in ["1" + "0".repeat(digits - 1), "9".repeat(digits)] {
-      expect problem("\"at\":{at}{members}") == if digits > 14 { too_late } else { "no problem" }
-      expect not problem("\"at\":-{at}{members}").contains("milliseconds")
+      expect problem("\{\"at\":{at}{members}}") == if digits > 14 { too_late } else { "no problem" }
+      expect not problem("\{\"at\":-{at}{members}}").contains("milliseconds")
     }
   }
 
   for at in ["1.797e15", "1797000000200000.5", "1e999"] {
-    expect problem("\"at\":{at}{members}") == too_late
+    expect problem("\{\"at\":{at}{members}}") == too_late
   }
 }
 
 test "a null id is refused, and not taken to mean the whole product" {
-  expect problem(`"at":1,"op":"delete","shop":"s","product":"p","variant":null`).contains("variant")
+  expect problem(`{"at":1,"op":"delete","shop":"s","product":"p","variant":null}`)
+    .contains("variant")
 }
 
 test "stock that can't be right is refused" {
-  product = `"at":1,"shop":"s","product":"p",`
-  expect problem(product + `"op":"create","by":1`).contains(`can't have "by"`)
-  expect problem(product + `"op":"create","stock":-1`).contains("stock")
-  expect problem(product + `"op":"update",` + each(`"by":1`, `"stock":1`)).contains("needs both")
-  expect problem(product + `"op":"update","stock":1,"by":` + each("2", "-9223372036854775808"))
+  product = `{"at":1,"shop":"s","product":"p",`
+  expect problem(product + `"op":"create","by":1}`).contains(`can't have "by"`)
+  expect problem(product + `"op":"create","stock":-1}`).contains("stock")
+  expect problem(product + `"op":"update",` + each(`"by":1}`, `"stock":1}`)).contains("needs both")
+  expect problem(product + `"op":"update","stock":1,"by":` + each("2}", "-9223372036854775808}"))
     .contains("no earlier stock")
 }
 
@@ -159,11 +161,6 @@ test "a value may be nested 10,000 deep and no deeper, whether or not it repeats
   }
 }
 
-fn verdict(text: [u8]) -> Text {
-  _ = parse(text) catch e { return e.reason }
-  "no problem"
-}
-
 test "a repeated name in a value excuses no other fault, and changes no message" {
   fault: [u8] = each(
     `},"at":1,"at":1,"shop":"s"}`,
@@ -184,7 +181,7 @@ test "a repeated name in a value excuses no other fault, and changes no message"
   )
 
   start = `{"op":"update","fields":{"x":{"k":` + each("1", deep_lists(9_999))
-  without = verdict(concat([start, `,"j":2}`, fault]))
+  without = problem(concat([start, `,"j":2}`, fault]))
   expect without != "no problem"
-  expect verdict(concat([start, `,"k":2}`, fault])) == without
+  expect problem(concat([start, `,"k":2}`, fault])) == without
 }

@@ -7,22 +7,12 @@ import ./change { Action, Fields, Listing, Time, Update }
 import ./command { Trigger, expect_run, with_tool }
 import ./histories { Small, Step, history_of }
 import ./model { Model }
-import ./texts { dropped, line_of, numbered, skipping, stream, without_shop_stock }
-
-fn adjustment(at: Int, change_by: Int, stock: Int) -> Text {
-  `{"at":`
-    + "{at}"
-    + `,"op":"update","shop":"s","product":"p","by":`
-    + "{change_by}"
-    + `,"stock":`
-    + "{stock}}\n"
-}
-
-fn sale(at: Int, stock: Int) -> Text { adjustment(at, -1, stock) }
+import ./samples { moved, on }
+import ./texts { dropped, line_of, numbered, sale, skipping, stream, without_shop_stock }
 
 test "it reads a file or standard input, with a window of 5 seconds unless told" with scenarios {
   with_tool(files: [("in", sale(0, 4) + sale(4999, 3))], () => {
-    expect run_command("in") == CommandResult { stdout: adjustment(4999, -2, 3) }
+    expect run_command("in") == CommandResult { stdout: sale(4999, 3, count: 2) }
     expect run_command("--window 1.5s in")
       == CommandResult { stdout: sale(1500, 4) + sale(4999, 3) }
     expect run_command("-w 0s in") == CommandResult { stdout: sale(0, 4) + sale(4999, 3) }
@@ -456,17 +446,19 @@ test "a wrong command line or a missing file exits with 2" with scenarios {
   })
 }
 
+fn restock(at: Time) -> Text { line_of(on(at, "s/p", :update(moved(0, 9)))) }
+
 test "a sellout or a tick is answered while the input is still open" with scenarios {
   with_tool(() => {
     process = start_command("")
-    process.type_text(sale(0, 0) + adjustment(1, 9, 9))
+    process.type_text(sale(0, 0) + restock(1))
     expect becomes_true(1s, () => process.stdout() == sale(0, 0))
 
     // The wall clock has no say.
     expect process.wait_for_exit(1h) is none and process.stdout() == sale(0, 0)
 
     process.type_text(`{"at":5001,"op":"tick"}` + "\n")
-    expect becomes_true(1s, () => process.stdout() == sale(0, 0) + adjustment(5001, 9, 9))
+    expect becomes_true(1s, () => process.stdout() == sale(0, 0) + restock(5001))
     process.close_input()
     expect process.wait_for_exit(1s) == 0
   })
@@ -480,7 +472,7 @@ test "a signal sends what's held, and says how far the input was read" with scen
 
     process.signal(:term)
     expect process.wait_for_exit(1s) == 143
-    expect process.stdout() == adjustment(1, -2, 3)
+    expect process.stdout() == sale(1, 3, count: 2)
     expect process.stderr() == "coalesce: stopped after line 2\n"
   })
 }
@@ -770,7 +762,7 @@ test "a failed read sends what's held, and names the last whole line" {
   expect run_until_read_fails(BrokenInput { pieces: [copy input.bytes] }, 5000, room: 9)
     == CommandResult {
       exit_code: 2,
-      stdout: adjustment(1, -2, 3),
+      stdout: sale(1, 3, count: 2),
       stderr: "coalesce: \"standard input\": the system reported an error; stopped after line 2\n",
     }
 }

@@ -5,7 +5,7 @@ import server/scenarios {
   start_command, write_file,
 }
 import ./command { Trigger, with_limits, with_tool }
-import ./texts { dropped, new_folder, skipping, stream }
+import ./texts { dropped, new_folder, numbered, sale, shop_line, skipping, stream }
 
 test "the numbers carry over from run to run, and the clock doesn't" with scenarios {
   with_tool(() => {
@@ -156,17 +156,13 @@ test "a variant stays just removed under a new product, and a restarted feed is 
   })
 }
 
-fn line(seq: Int, at: Int, op: Str, shop: Str) -> Text {
-  "\{\"seq\":{seq},\"at\":{at},\"op\":\"{op}\",\"shop\":\"{shop}\"}\n"
-}
-
 test "a mistyped folder is announced as new" with scenarios {
   with_tool(() => {
-    _ = run_command("--state kept", line(7, 10, "takedown", "a"))
-    expect run_command("--state kpet", line(8, 20, "takedown", "b"))
-      == CommandResult { stdout: line(1, 20, "takedown", "b"), stderr: new_folder }
-    expect run_command("--state kept", line(8, 20, "takedown", "b"))
-      == CommandResult { stdout: line(2, 20, "takedown", "b") }
+    _ = run_command("--state kept", shop_line(7, 10, :takedown, "a"))
+    expect run_command("--state kpet", shop_line(8, 20, :takedown, "b"))
+      == CommandResult { stdout: shop_line(1, 20, :takedown, "b"), stderr: new_folder }
+    expect run_command("--state kept", shop_line(8, 20, :takedown, "b"))
+      == CommandResult { stdout: shop_line(2, 20, :takedown, "b") }
   })
 }
 
@@ -178,7 +174,7 @@ test "however a folder came to have no state, that's said before any input" with
       :missing => {}
       :has_other_files => write_file("kept/notes", "")
       :lost_its_journal => {
-        _ = run_command("--state kept", line(7, 10, "takedown", "a"))
+        _ = run_command("--state kept", shop_line(7, 10, :takedown, "a"))
         remove_file("kept/journal")
       }
       :after_refusals => {
@@ -217,10 +213,10 @@ test "wherever a first run is killed, it or the next says that the folder is new
 
 test "a change without a number is malformed" with scenarios {
   with_tool(() => {
-    input = line(7, 1, "delete", "a") + `{"at":2,"op":"takedown","shop":"b"}`
+    input = shop_line(7, 1, :delete, "a") + `{"at":2,"op":"takedown","shop":"b"}`
     expect run_command("--state new/kept", input) == CommandResult {
       exit_code: 1,
-      stdout: line(1, 1, "delete", "a"),
+      stdout: shop_line(1, 1, :delete, "a"),
       stderr: new_folder + "coalesce: line 2: with --state, a change needs its \"seq\"\n",
     }
   })
@@ -229,36 +225,30 @@ test "a change without a number is malformed" with scenarios {
 test "after a kill, the next run sends what was held without waiting for input" with scenarios {
   with_tool(() => {
     first = start_command("--state kept")
-    first.type_text(line(7, 10, "delete", "a") + line(8, 20, "takedown", "b"))
+    first.type_text(shop_line(7, 10, :delete, "a") + shop_line(8, 20, :takedown, "b"))
     first.type_text(stream([`{"at":30,"op":"tick"}`]) + `{"seq":9,"at":40,"op":"del`)
-    expect first.wait_for_exit(1s) is none and first.stdout() == line(1, 20, "takedown", "b")
+    expect first.wait_for_exit(1s) is none and first.stdout() == shop_line(1, 20, :takedown, "b")
     first.signal(:kill)
     expect first.wait_for_exit(1s) == 137
 
     second = start_command("--state kept")
-    expect second.wait_for_exit(1s) is none and second.stdout() == line(2, 30, "delete", "a")
+    expect second.wait_for_exit(1s) is none and second.stdout() == shop_line(2, 30, :delete, "a")
   })
 }
 
 test "a recovery has a dropped line's time and number, and nothing else of it" with scenarios {
   with_tool(() => {
     first = start_command("--state kept")
-    first.type_text(line(7, 10, "delete", "a") + line(8, 20, "takedown", "b"))
-    first.type_text(line(9, 30, "delete", each("a", "b")))
+    first.type_text(shop_line(7, 10, :delete, "a") + shop_line(8, 20, :takedown, "b"))
+    first.type_text(shop_line(9, 30, :delete, each("a", "b")))
     expect first.wait_for_exit(1s) is none and first.stderr() == new_folder + dropped([3])
     first.signal(:kill)
     expect first.wait_for_exit(1s) == 137 and position() == "9\n"
 
     // The next run starts with nothing just removed.
-    expect run_command("--state kept", line(10, 40, "delete", "b"))
-      == CommandResult { stdout: line(2, 30, "delete", "a") + line(3, 40, "delete", "b") }
+    expect run_command("--state kept", shop_line(10, 40, :delete, "b"))
+      == CommandResult { stdout: shop_line(2, 30, :delete, "a") + shop_line(3, 40, :delete, "b") }
   })
-}
-
-fn sale(seq: Int, at: Int, count: Int, stock: Int) -> Text {
-  "\{\"seq\":{seq},\"at\":{at},"
-    + `"op":"update","shop":"s","product":"p",`
-    + "\"by\":{-count},\"stock\":{stock}}\n"
 }
 
 test "a recovery goes by the killed run's quiet time, whatever the new one is" with scenarios {
@@ -266,14 +256,14 @@ test "a recovery goes by the killed run's quiet time, whatever the new one is" w
   with_limits(each(Limits { kept_lines: 0, min_growth: 0 }, Limits {}), () => {
     first = start_command("--state kept --quiet 100ms")
     for n, at in [0, 200, 290, 380, 470, 560] {
-      first.type_text(sale(n, at, 1, 9 - n))
+      first.type_text(numbered(sale(at, 9 - n), n))
       expect first.wait_for_exit(1s) is none
     }
 
     first.signal(:kill)
-    expect first.wait_for_exit(1s) == 137 and first.stdout() == sale(1, 100, 1, 9)
+    expect first.wait_for_exit(1s) == 137 and first.stdout() == numbered(sale(100, 9), 1)
     expect run_command("--state kept {each("", "--quiet 0s", "--quiet 1s")}")
-      == CommandResult { stdout: sale(2, 560, 5, 4) }
+      == CommandResult { stdout: numbered(sale(560, 4, count: 5), 2) }
   })
 }
 
@@ -284,7 +274,7 @@ fn disk_contents() -> (Map<Text, List<u8>>, Map<Text, Bool>) {
 // The command has to say why, exit with 2, and send and change nothing.
 fn expect_refusal(arguments: Str, reason: Str) {
   before = disk_contents()
-  expect run_command(arguments, line(1, 1, "takedown", "z"))
+  expect run_command(arguments, shop_line(1, 1, :takedown, "z"))
     == CommandResult { exit_code: 2, stderr: "coalesce: {reason}\n" }
   expect disk_contents() == before
 }
@@ -292,7 +282,7 @@ fn expect_refusal(arguments: Str, reason: Str) {
 test "a folder that's in use, damaged or really a file is refused" with scenarios {
   with_tool(() => {
     first = start_command("--state kept")
-    first.type_text(line(0, 10, "delete", "a"))
+    first.type_text(shop_line(0, 10, :delete, "a"))
     expect first.wait_for_exit(1s) is none
     expect_refusal("--state kept", "the state folder is in use by another filter")
     first.signal(:kill)
@@ -313,10 +303,10 @@ test "a folder that's in use, damaged or really a file is refused" with scenario
 test "a signal sends what's held, and the next run doesn't repeat it" with scenarios {
   with_tool(() => {
     first = start_command("--state kept")
-    first.type_text(line(7, 10, "delete", "a") + line(7, 10, "delete", "a"))
+    first.type_text(shop_line(7, 10, :delete, "a") + shop_line(7, 10, :delete, "a"))
     expect first.wait_for_exit(1s) is none
     first.signal(:term)
-    expect first.wait_for_exit(1s) == 143 and first.stdout() == line(1, 10, "delete", "a")
+    expect first.wait_for_exit(1s) == 143 and first.stdout() == shop_line(1, 10, :delete, "a")
     expect first.stderr() == new_folder + skipping(2, 7, 7) + "coalesce: stopped after line 2\n"
     expect run_command("--state kept") == CommandResult {}
   })
@@ -328,26 +318,26 @@ const lost_to_closed_pipe = "coalesce: output was lost: it's closed; "
 test "after output is lost, the next run sends it, and then what was held" with scenarios {
   with_tool(() => {
     first = start_command("--state kept")
-    first.type_text(line(7, 10, "delete", "a") + line(8, 20, "takedown", "b"))
+    first.type_text(shop_line(7, 10, :delete, "a") + shop_line(8, 20, :takedown, "b"))
     expect first.wait_for_exit(1s) is none
     first.close_output()
-    first.type_text(line(9, 30, "takedown", "c"))
+    first.type_text(shop_line(9, 30, :takedown, "c"))
     expect first.wait_for_exit(1s) == 141 and first.stderr() == new_folder + lost_to_closed_pipe
     expect run_command("--state kept")
-      == CommandResult { stdout: line(2, 30, "takedown", "c") + line(3, 30, "delete", "a") }
+      == CommandResult { stdout: shop_line(2, 30, :takedown, "c") + shop_line(3, 30, :delete, "a") }
   })
 }
 
 test "however output comes to be lost, the run says how to get it back" with scenarios {
   with_tool(() => {
-    sent = line(1, 10, "takedown", "a")
+    sent = shop_line(1, 10, :takedown, "a")
     expect run_command("--state kept", sent).stdout == sent
     trigger: Trigger? = each(none, some(each(Trigger.all)))
 
     // With no trigger, it's the recovery's own output that's lost.
     process = start_command("--state kept --resend-after {if trigger is none { 0 } else { 1 }}")
     if trigger is not none {
-      process.type_text(line(2, 20, "delete", "b"))
+      process.type_text(shop_line(2, 20, :delete, "b"))
       expect process.wait_for_exit(1s) is none
     }
 
@@ -355,8 +345,8 @@ test "however output comes to be lost, the run says how to get it back" with sce
     if trigger is some(chosen) { chosen.pull(process, seq: 3) }
     expect process.wait_for_exit(1s) == 141 and process.stderr() == lost_to_closed_pipe
     lost = match trigger {
-      some(:takedown) => line(2, 20, "takedown", "b")
-      some(_) => line(2, 20, "delete", "b")
+      some(:takedown) => shop_line(2, 20, :takedown, "b")
+      some(_) => shop_line(2, 20, :delete, "b")
       none => ""
     }
 
@@ -367,7 +357,7 @@ test "however output comes to be lost, the run says how to get it back" with sce
 test "a failed save prints nothing and names no line, and the next run recovers" with scenarios {
   with_tool(() => {
     first = start_command("--state kept")
-    first.type_text(line(7, 10, "delete", "a"))
+    first.type_text(shop_line(7, 10, :delete, "a"))
     expect first.wait_for_exit(1s) is none
     set_disk_fault(:full)
     each(Trigger.all).pull(first, seq: 8)
@@ -376,8 +366,8 @@ test "a failed save prints nothing and names no line, and the next run recovers"
       == new_folder + "coalesce: the state folder is unusable: \"kept/journal\": the disk is full\n"
 
     set_disk_fault(:ok)
-    expect run_command("--state kept", line(8, 20, "takedown", "b"))
-      == CommandResult { stdout: line(1, 10, "delete", "a") + line(2, 20, "takedown", "b") }
+    expect run_command("--state kept", shop_line(8, 20, :takedown, "b"))
+      == CommandResult { stdout: shop_line(1, 10, :delete, "a") + shop_line(2, 20, :takedown, "b") }
   })
 }
 
@@ -386,7 +376,7 @@ test "removing the state from under a filter stops it" with scenarios {
     process = start_command("--state kept")
     expect process.wait_for_exit(1s) is none
     remove_file("kept/journal")
-    process.type_text(line(7, 10, "takedown", "a"))
+    process.type_text(shop_line(7, 10, :takedown, "a"))
     expect process.wait_for_exit(1s) == 2 and process.stdout() == ""
   })
 }
@@ -405,13 +395,13 @@ test "--position changes nothing, and is up to date whenever the filter waits" w
     process = start_command("--state kept")
     process.type_text(stream([`{"at":5,"op":"tick"}`]))
     expect process.wait_for_exit(1s) is none and position() == "none\n"
-    process.type_text(line(0, 10, "delete", "a") + "\n" + `{"seq":1,"at":20,`)
+    process.type_text(shop_line(0, 10, :delete, "a") + "\n" + `{"seq":1,"at":20,`)
     expect process.wait_for_exit(1s) is none and position() == "0\n"
-    process.type_text(stream([`"op":"tick"}`]) + line(0, 10, "delete", "a"))
+    process.type_text(stream([`"op":"tick"}`]) + shop_line(0, 10, :delete, "a"))
     expect process.wait_for_exit(1s) is none and position() == "1\n"
-    process.type_text(line(3, 30, "delete", "b"))
+    process.type_text(shop_line(3, 30, :delete, "b"))
     expect process.wait_for_exit(1s) == 1 and position() == "1\n"
-    expect run_command("--state kept", line(3, 30, "delete", "b"))
+    expect run_command("--state kept", shop_line(3, 30, :delete, "b"))
       == CommandResult { exit_code: 1, stderr: "coalesce: line 1: expected seq 2, but got 3\n" }
   })
 }
@@ -431,7 +421,7 @@ test "--resend-after needs --state and a number that was given out" with scenari
 
     // What a killed run held has no number yet.
     process = start_command("--state kept --resend-after 0")
-    process.type_text(line(0, 10, "delete", "a"))
+    process.type_text(shop_line(0, 10, :delete, "a"))
     expect process.wait_for_exit(1s) is none
     process.signal(:kill)
     expect process.wait_for_exit(1s) == 137
@@ -441,7 +431,7 @@ test "--resend-after needs --state and a number that was given out" with scenari
 
 test "a resend that's lost is made by the next run, unless that's told otherwise" with scenarios {
   with_tool(() => {
-    sent = [1, 2, 3].map(seq => line(seq, seq, "takedown", "a"))
+    sent = [1, 2, 3].map(seq => shop_line(seq, seq, :takedown, "a"))
     expect run_command("--state kept", sent.join(""))
       == CommandResult { stdout: sent.join(""), stderr: new_folder }
     process = start_command("--state kept --resend-after 1")
@@ -457,8 +447,8 @@ test "a resend that's lost is made by the next run, unless that's told otherwise
 test "the folder keeps the latest lines and what's held, and stops growing" with scenarios {
   with_limits(Limits { kept_lines: 10, min_growth: 0 }, () => {
     process = start_command("--state kept")
-    process.type_text(line(0, 0, "delete", "held"))
-    sent = List.filled_by(100, n => line(n + 1, 7, "takedown", "a"))
+    process.type_text(shop_line(0, 0, :delete, "held"))
+    sent = List.filled_by(100, n => shop_line(n + 1, 7, :takedown, "a"))
     for takedown in sent {
       process.type_text(takedown)
       expect process.wait_for_exit(1s) is none
@@ -467,7 +457,7 @@ test "the folder keeps the latest lines and what's held, and stops growing" with
 
     process.signal(:kill)
     expect process.wait_for_exit(1s) == 137 and process.stdout() == sent.join("")
-    held = line(101, 7, "delete", "held")
+    held = shop_line(101, 7, :delete, "held")
     expect run_command("--state kept") == CommandResult { stdout: held }
     expect_refusal(
       "--state kept --resend-after 89",

@@ -1,6 +1,7 @@
 // Writes streams as text, for the tests of the whole command.
 import json
-import ./change { Action, Change, Fields, Listing, Update }
+import ./change { Action, Change, Fields, Listing, Stock, Time, Update }
+import ./samples { moved, on }
 
 // The format in README.md, written without src/lines.stet.
 pub fn line_of(change: Change) -> Text {
@@ -51,6 +52,15 @@ pub fn numbered(line: Str, seq: Int) -> Text { "\{\"seq\":{seq},{line[1..]}" }
 
 pub fn numbered_from(first: Int, changes: [Change]) -> List<Text> {
   List.filled_by(changes.size, n => numbered(line_of(changes[n]), first + n))
+}
+
+// A sale of one product, which leaves this stock.
+pub fn sale(at: Time, stock: Stock, count: Stock = 1) -> Text {
+  line_of(on(at, "s/p", :update(moved(stock + count, stock))))
+}
+
+pub fn shop_line(seq: Int, at: Time, action: Action, shop: Str) -> Text {
+  numbered(line_of(on(at, shop, action)), seq)
 }
 
 // What the command says of the lines with these numbers.
