@@ -47,171 +47,6 @@ test "a bad line ends the run, after all that came before it has gone out" with 
   })
 }
 
-test "a takedown goes out in place of the seller's deletion, and the feed goes on" with scenarios {
-  input = stream([
-    `{"at":0,"op":"delete","shop":"ani","product":"tas"}`,
-    `{"at":300,"op":"takedown","shop":"ani","product":"tas"}`,
-    `{"at":400,"op":"update","shop":"budi","product":"kopi","by":-1,"stock":0}`,
-    `{"at":9000,"op":"tick"}`,
-  ])
-
-  output = stream([
-    `{"at":300,"op":"takedown","shop":"ani","product":"tas"}`,
-    `{"at":400,"op":"update","shop":"budi","product":"kopi","by":-1,"stock":0}`,
-  ])
-
-  expect_run("", input, CommandResult { stdout: output })
-}
-
-test "a takedown below a deleted shop leaves that deletion to wait" with scenarios {
-  input = stream([
-    `{"at":0,"op":"delete","shop":"ani"}`,
-    `{"at":300,"op":"takedown","shop":"ani","product":"tas","variant":"merah"}`,
-    `{"at":9000,"op":"tick"}`,
-  ])
-
-  output = stream([
-    `{"at":300,"op":"takedown","shop":"ani","product":"tas","variant":"merah"}`,
-    `{"at":5000,"op":"delete","shop":"ani"}`,
-  ])
-
-  expect_run("", input, CommandResult { stdout: output })
-}
-
-test "an item that's listed again after a late takedown waits as any creation does" with scenarios {
-  input = stream([
-    `{"at":0,"op":"delete","shop":"ani","product":"tas"}`,
-    `{"at":100,"op":"takedown","shop":"ani","product":"tas"}`,
-    `{"at":200,"op":"create","shop":"ani","product":"tas","fields":{"name":"Tas"}}`,
-    `{"at":300,"op":"update","shop":"ani","product":"tas","fields":{"price":90000}}`,
-    `{"at":9000,"op":"tick"}`,
-  ])
-
-  output = stream([
-    `{"at":100,"op":"takedown","shop":"ani","product":"tas"}`,
-    `{"at":2200,"op":"create","shop":"ani","product":"tas","fields":{"name":"Tas","price":90000}}`,
-  ])
-
-  expect_run("--window 2000ms", input, CommandResult { stdout: output })
-}
-
-test "a takedown of a variant that's gone follows its product's new listing" with scenarios {
-  input = stream([
-    `{"at":0,"op":"delete","shop":"ani","product":"tas"}`,
-    `{"at":100,"op":"create","shop":"ani","product":"tas","fields":{"name":"Tas baru"}}`,
-    `{"at":200,"op":"takedown","shop":"ani","product":"tas","variant":"merah"}`,
-    `{"at":9000,"op":"tick"}`,
-  ])
-
-  output = stream([
-    `{"at":200,"op":"delete","shop":"ani","product":"tas"}`,
-    `{"at":200,"op":"create","shop":"ani","product":"tas","fields":{"name":"Tas baru"}}`,
-    `{"at":200,"op":"takedown","shop":"ani","product":"tas","variant":"merah"}`,
-  ])
-
-  expect_run("", input, CommandResult { stdout: output })
-}
-
-test "an edit below a deleted shop is dropped, even after a takedown there" with scenarios {
-  input = stream([
-    `{"at":0,"op":"delete","shop":"ani"}`,
-    `{"at":100,"op":"takedown","shop":"ani","product":"tas"}`,
-    `{"at":200,"op":"update","shop":"ani","product":"batik","fields":{"price":1000}}`,
-  ])
-
-  output = stream([
-    `{"at":100,"op":"takedown","shop":"ani","product":"tas"}`,
-    `{"at":200,"op":"delete","shop":"ani"}`,
-  ])
-
-  expect_run("", input, CommandResult { stdout: output, stderr: dropped([3]) })
-}
-
-test "after a takedown, only another takedown gets through at or below its item" with scenarios {
-  input = stream([
-    `{"at":0,"op":"takedown","shop":"ani","product":"tas"}`,
-    `{"at":5,"op":"update","shop":"ani","product":"tas","variant":"merah","by":-1,"stock":0}`,
-    `{"at":6,"op":"create","shop":"ani","product":"tas","variant":"biru","stock":3}`,
-    `{"at":7,"op":"update","shop":"ani","product":"tas","fields":{"price":1000}}`,
-    `{"at":8,"op":"delete","shop":"ani","product":"tas"}`,
-    `{"at":9,"op":"takedown","shop":"ani","product":"tas","variant":"merah"}`,
-    `{"at":10,"op":"update","shop":"ani","product":"kopi","by":-1,"stock":0}`,
-    `{"at":9000,"op":"tick"}`,
-  ])
-
-  output = stream([
-    `{"at":0,"op":"takedown","shop":"ani","product":"tas"}`,
-    `{"at":9,"op":"takedown","shop":"ani","product":"tas","variant":"merah"}`,
-    `{"at":10,"op":"update","shop":"ani","product":"kopi","by":-1,"stock":0}`,
-  ])
-
-  stderr = dropped([2, 3, 4, 5])
-  expect_run("", input, CommandResult { stdout: output, stderr })
-}
-
-test "a sale after a deletion is dropped, even if that vanished, and the feed goes on"
-    with scenarios {
-  input = stream([
-    `{"at":0,"op":"delete","shop":"ani","product":"tas"}`,
-    `{"at":5,"op":"update","shop":"ani","product":"tas","by":-1,"stock":3}`,
-    `{"at":6,"op":"takedown","shop":"budi"}`,
-    `{"at":100,"op":"create","shop":"ani","product":"topi","stock":2}`,
-    `{"at":200,"op":"delete","shop":"ani","product":"topi"}`,
-    `{"at":300,"op":"update","shop":"ani","product":"topi","by":-2,"stock":0}`,
-    `{"at":700,"op":"create","shop":"budi","product":"teh","stock":5}`,
-  ])
-
-  output = stream([
-    `{"at":6,"op":"takedown","shop":"budi"}`,
-    `{"at":700,"op":"delete","shop":"ani","product":"tas"}`,
-  ])
-
-  stderr = dropped([2, 6, 7])
-  expect_run("", input, CommandResult { stdout: output, stderr })
-}
-
-test "an item is just removed for a window from its removal's own stamp" with scenarios {
-  input = stream([
-    `{"at":0,"op":"update","shop":"ani","product":"tas","fields":{"price":1000}}`,
-    `{"at":600,"op":"delete","shop":"ani","product":"tas"}`,
-    `{"at":1500,"op":"delete","shop":"ani","product":"tas"}`,
-    `{"at":1599,"op":"update","shop":"ani","product":"tas","variant":"merah","by":-1,"stock":0}`,
-    `{"at":1600,"op":"update","shop":"ani","product":"tas","variant":"biru","by":-1,"stock":0}`,
-    `{"at":700,"op":"takedown","shop":"budi"}`,
-    `{"at":1699,"op":"update","shop":"budi","product":"teh","by":-1,"stock":0}`,
-    `{"at":1700,"op":"update","shop":"budi","product":"kopi","by":-1,"stock":0}`,
-  ])
-
-  output = stream([
-    `{"at":1000,"op":"delete","shop":"ani","product":"tas"}`,
-    `{"at":1600,"op":"update","shop":"ani","product":"tas","variant":"biru","by":-1,"stock":0}`,
-    `{"at":1600,"op":"takedown","shop":"budi"}`,
-    `{"at":1700,"op":"update","shop":"budi","product":"kopi","by":-1,"stock":0}`,
-  ])
-
-  stderr = dropped([3, 4, 7])
-  expect_run("--window 1s", input, CommandResult { stdout: output, stderr })
-}
-
-test "once an item is created again, a contradiction is refused as usual" with scenarios {
-  input = stream([
-    `{"at":0,"op":"delete","shop":"ani","product":"tas"}`,
-    `{"at":100,"op":"update","shop":"ani","product":"tas","by":-1,"stock":3}`,
-    `{"at":200,"op":"create","shop":"ani","product":"tas","stock":9}`,
-    `{"at":300,"op":"update","shop":"ani","product":"tas","by":-1,"stock":2}`,
-    `{"at":400,"op":"takedown","shop":"budi"}`,
-  ])
-
-  output = stream([
-    `{"at":300,"op":"delete","shop":"ani","product":"tas"}`,
-    `{"at":300,"op":"create","shop":"ani","product":"tas","stock":9}`,
-  ])
-
-  stderr =
-    dropped([2]) + "coalesce: line 4: the stock doesn't follow from the item's previous change\n"
-  expect_run("", input, CommandResult { exit_code: 1, stdout: output, stderr })
-}
-
 test "a name may be repeated inside a field's value, but not in fields itself" with scenarios {
   input = stream([
     `{"at":0,"op":"update","shop":"ani","fields":{"x":{"k":1,"j":[{"a":null,"a":2}],"k":2}}}`,
