@@ -1,6 +1,7 @@
 // Writes streams as text, for the tests of the whole command.
 import json
 import ./change { Action, Change, Fields, Listing, Stock, Time, Update }
+import ./model { Model }
 import ./samples { moved, on }
 
 // The format in README.md, written without src/lines.stet.
@@ -61,6 +62,28 @@ pub fn sale(at: Time, stock: Stock, count: Stock = 1) -> Text {
 
 pub fn shop_line(seq: Int, at: Time, action: Action, shop: Str) -> Text {
   numbered(line_of(on(at, shop, action)), seq)
+}
+
+// Writes the changes with some ticks and blank lines among them, and gives them to the model too.
+pub fn input_of(changes: [Change], edit model: Model) -> Text {
+  var input = ""
+  for n, change in changes.map(without_shop_stock) {
+    input.add(line_of(change))
+    expect model.accept(change)
+    if n % 7 == 3 { input.add(" \r\n") }
+    if n % 5 == 4 {
+      input.add("\{\"op\":\"tick\",\"at\":{change.at + 2}}\r\n")
+      model.advance(change.at + 2)
+    }
+  }
+
+  input
+}
+
+// The model's whole output, once its input has ended.
+pub fn rest_of(take model: Model) -> Text {
+  model.flush()
+  model.out.map(line_of).join("")
 }
 
 // What the command says of the lines with these numbers.
