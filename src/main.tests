@@ -19,6 +19,26 @@ test "it reads a file or standard input, with a window of 5 seconds unless told"
   })
 }
 
+test "a file with CR LF, a blank line and no last newline has its bursts merged" with scenarios {
+  file = [
+    `{"at":0,"op":"update","shop":"ani","product":"kopi","fields":{"tags":{"a":1},"promo":"11.11"},"by":-2,"stock":8}`,
+    "",
+    `{"at":100,"op":"update","shop":"ani","product":"teh","by":-1,"stock":4}`,
+    `{"at":200,"op":"update","shop":"ani","product":"teh","by":1,"stock":5}`,
+    `{"at":1499,"op":"update","shop":"ani","product":"kopi","fields":{"promo":null,"tags":{"b":2}},"by":-1,"stock":7}`,
+    `{"at":1700,"op":"create","shop":"ani","product":"tas","variant":"merah"}`,
+  ].join("\r\n")
+
+  output = stream([
+    `{"at":1500,"op":"update","shop":"ani","product":"kopi","fields":{"tags":{"b":2},"promo":null},"by":-3,"stock":7}`,
+    `{"at":1700,"op":"create","shop":"ani","product":"tas","variant":"merah","stock":0}`,
+  ])
+
+  with_tool(files: [("sale.jsonl", file)], () => {
+    expect run_command("-w 1.5s sale.jsonl") == CommandResult { stdout: output }
+  })
+}
+
 test "a name may be repeated inside a field's value, but not in fields itself" with scenarios {
   input = stream([
     `{"at":0,"op":"update","shop":"ani","fields":{"x":{"k":1,"j":[{"a":null,"a":2}],"k":2}}}`,
@@ -46,6 +66,19 @@ test "a stamp in microseconds stops the feed, and doesn't move the clock" with s
     stream([`{"at":1797000000100,"op":"update","shop":"ani","product":"kopi","by":-3,"stock":7}`])
 
   stderr = "coalesce: line 3: \"at\": is in milliseconds, and can't be over 99999999999999\n"
+  expect_run("", input, CommandResult { exit_code: 1, stdout: output, stderr })
+}
+
+test "a repeated stamp is refused as repeated, even if its last value is too high" with scenarios {
+  input = stream([
+    `{"at":100,"op":"delete","shop":"ani"}`,
+    `{"at":5,"at":1797000000200000,"op":"tick"}`,
+    `{"at":200,"op":"takedown","shop":"budi"}`,
+  ])
+
+  output = stream([`{"at":100,"op":"delete","shop":"ani"}`])
+
+  stderr = `coalesce: line 2: "at": appears twice` + "\n"
   expect_run("", input, CommandResult { exit_code: 1, stdout: output, stderr })
 }
 

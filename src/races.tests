@@ -109,6 +109,35 @@ test "once an item is created again, a contradiction is refused as usual" with s
   expect_run("", input, CommandResult { exit_code: 1, stdout: output, stderr })
 }
 
+test "with no window, nothing is held or just removed" with scenarios {
+  input = stream([
+    `{"at":10,"op":"create","shop":"ani","product":"tas","stock":2}`,
+    `{"at":10,"op":"delete","shop":"ani","product":"tas"}`,
+    `{"at":10,"op":"update","shop":"ani","product":"tas","by":-1,"stock":1}`,
+  ])
+
+  expect_run("--window 0s", input, CommandResult { stdout: input })
+}
+
+test "an item that's removed again is just removed from its highest stamp" with scenarios {
+  input = stream([
+    `{"at":0,"op":"takedown","shop":"ani","product":"tas"}`,
+    `{"at":600,"op":"takedown","shop":"ani","product":"tas"}`,
+    `{"at":100,"op":"takedown","shop":"ani","product":"tas"}`,
+    `{"at":1599,"op":"update","shop":"ani","product":"tas","variant":"merah","by":-1,"stock":0}`,
+    `{"at":1600,"op":"update","shop":"ani","product":"tas","variant":"biru","by":-1,"stock":0}`,
+  ])
+
+  output = stream([
+    `{"at":0,"op":"takedown","shop":"ani","product":"tas"}`,
+    `{"at":600,"op":"takedown","shop":"ani","product":"tas"}`,
+    `{"at":600,"op":"takedown","shop":"ani","product":"tas"}`,
+    `{"at":1600,"op":"update","shop":"ani","product":"tas","variant":"biru","by":-1,"stock":0}`,
+  ])
+
+  expect_run("--window 1s", input, CommandResult { stdout: output, stderr: dropped([4]) })
+}
+
 // What a moderator relies on. For a window after a takedown, the index hears nothing more of that
 // item or of what's below it, unless it's taken down or listed again.
 fn check_bans(changes: [Change], window: Time, quiet: Time?) {

@@ -156,6 +156,39 @@ test "a variant stays just removed under a new product, and a restarted feed is 
   })
 }
 
+test "a dropped line's number carries over to the next run, and a removal doesn't" with scenarios {
+  with_tool(() => {
+    var input = stream([
+      `{"seq":7,"at":0,"op":"takedown","shop":"ani","product":"tas"}`,
+      `{"seq":8,"at":10,"op":"create","shop":"budi","product":"teh","stock":5}`,
+      `{"seq":9,"at":50,"op":"update","shop":"ani","product":"tas","by":-1,"stock":3}`,
+      `{"seq":10,"at":70,"op":"create","shop":"budi","product":"teh","stock":5}`,
+    ])
+
+    var output = stream([
+      `{"seq":1,"at":0,"op":"takedown","shop":"ani","product":"tas"}`,
+      `{"seq":2,"at":70,"op":"create","shop":"budi","product":"teh","stock":5}`,
+    ])
+
+    stderr = new_folder + dropped([3]) + "coalesce: line 4: the item already exists\n"
+    expect run_command("--state fresh --resend-after 0", input)
+      == CommandResult { exit_code: 1, stdout: output, stderr }
+
+    input = stream([
+      `{"seq":9,"at":50,"op":"update","shop":"ani","product":"tas","by":-1,"stock":3}`,
+      `{"seq":10,"at":60,"op":"update","shop":"ani","product":"tas","by":-3,"stock":0}`,
+    ])
+
+    output = stream([
+      `{"seq":2,"at":70,"op":"create","shop":"budi","product":"teh","stock":5}`,
+      `{"seq":3,"at":60,"op":"update","shop":"ani","product":"tas","by":-3,"stock":0}`,
+    ])
+
+    expect run_command("--state fresh --resend-after 1", input)
+      == CommandResult { stdout: output, stderr: skipping(1, 9, 9) }
+  })
+}
+
 test "a mistyped folder is announced as new" with scenarios {
   with_tool(() => {
     _ = run_command("--state kept", shop_line(7, 10, :takedown, "a"))
@@ -297,6 +330,13 @@ test "a folder that's in use, damaged or really a file is refused" with scenario
 
     write_file("plain", "")
     expect_refusal("--state plain", `the state folder is unusable: "plain": it isn't a folder`)
+  })
+}
+
+test "a journal that's some other file is refused as damaged" with scenarios {
+  with_tool(() => {
+    write_file("broken/journal", "not a journal\n")
+    expect_refusal("--state broken", "the state folder is damaged")
   })
 }
 
