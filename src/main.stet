@@ -5,120 +5,15 @@ import cli
 import io
 import sockets
 import system
-import ./change { Change, Time }
+import ./change { Time }
 import ./coalescer { Conflict }
 import ./filter { Filter }
 import ./lines { Entry, Malformed }
+import ./options { Options }
+import ./outlet { Outlet }
+import ./printing { OutputLost, flush_output, print_all, write_lines }
 import ./sequence { Gap, Repeat, Seq, Sequence }
 import ./store { Limits, Store, StoreError, saved_position }
-
-type Wait = Duration where it >= 0s, "can't be negative"
-type OutputNumber = Int where it >= 0, "can't be negative"
-
-// Merges bursts of listing changes into their net effect. Reads and writes JSON lines.
-data Options {
-  file: cli.FileOrDash?,        // the changes, if they aren't on standard input
-  window: Wait = 5s,            // the longest that a change may wait, by the stream's clock
-  quiet: Wait?,                 // send an item's updates sooner, once it has had none for this long
-  state: cli.File?,             // a folder for what the next run needs, even after a kill
-  position: Bool,               // print the last input seq that was saved, and stop
-  resend_after: OutputNumber?,  // first send again all the output that follows this seq
-}
-  where state is not none or not position, "--position needs --state",
-    state is not none or resend_after is none, "--resend-after needs --state",
-    not position or resend_after is none, "--position and --resend-after can't be combined"
-
-Options is cli.Cli {
-  file as "FILE",
-  window as "-w --window TIME",
-  quiet as "--quiet TIME",
-  state as "--state DIR",
-  resend_after as "--resend-after N"
-}
-
-fn print_all(take changes: List<Change>) {
-  claim Console.print.calls.size == (old changes).size
-  claim before Console.print(line) {
-    (old changes).get(Console.print.calls.size) is some(change) and line == lines.format(change)
-  }
-
-  for change in take changes { Console.print(lines.format(change)) }
-}
-
-data OutputLost { reason: system.FsError }
-
-// A print only fills a buffer and can't fail. This fails if any print so far has been lost.
-fn flush_output() {
-  if Stdout.flush() is :failed(reason) { fail OutputLost { reason } }
-}
-
-// A pipe takes a write of up to this many bytes whole or not at all.
-const atomic_write_size = 4096
-
-// Writes a few whole lines at a time, so that a kill leaves no half line in a pipe, and nothing is
-// printed after a loss.
-fn write_lines(texts: [Text]) {
-  claim fails == Stdout.flush returned :failed(_)
-  claim Stdout.flush called and after Console.print(_) returned _ { Stdout.flush called }
-  claim if succeeds { Console.print.calls.size == texts.size }
-  claim before Console.print(line) {
-    texts.get(Console.print.calls.size) is some(text)
-      and line == text
-      and Stdout.flush never returned :failed(_)
-  }
-
-  var unflushed = 0
-  for text in texts {
-    if unflushed + text.size + 1 > atomic_write_size {
-      flush_output()
-      unflushed = 0
-    }
-
-    Console.print(text)
-    unflushed += text.size + 1
-  }
-
-  flush_output()
-}
-
-// With a store, the changes wait there for `deliver`.
-fn send(edit store: Store?, take changes: List<Change>) {
-  claim (store is none) == (old store is none)
-  claim print_all.calls.size == (if old store is none { 1 } else { 0 })
-  claim before print_all(printed) { identical(printed, old changes) }
-
-  if edit store is some(open) { open.add_output(changes) } else { print_all(changes) }
-}
-
-// Gets all that was sent to the reader. With a store it's saved first, since a number that has been
-// printed must never be given out again.
-fn deliver(edit store: Store?, filter: Filter) {
-  claim (store is none) == (old store is none)
-  claim (fails OutputLost(_)) == Stdout.flush returned :failed(_)
-  claim if fails StoreError(_) { store is not none }
-  claim if store is none or succeeds { Stdout.flush called }
-
-  // Rules 11 and 12. All is saved, then written, and only then marked as written.
-  claim if succeeds and store is some(saved) { saved.is_saved() }
-  claim before write_lines(texts) { last Store.save returned saved and texts == saved[..] }
-  claim before Store.mark_written(_) { write_lines returned _ }
-
-  edit open = store else return flush_output()
-  write_lines(open.save(filter))
-  open.mark_written()
-  open.compact_if_due(filter)
-}
-
-// Opens the store, and sends what the last run left unsent.
-fn recover(folder: Path, options: Options, limits: Limits) -> Store {
-  claim (fails OutputLost(_)) == Stdout.flush returned :failed(_)
-
-  var store =
-    Store.open(folder, options.window.ms(), options.quiet?.ms(), options.resend_after, limits)
-  store.each_unwritten(write_lines)
-  store.mark_written()
-  store
-}
 
 // How far a line's number is above the last that was accepted. Without both, it's simply the next.
 spec fn lead(seq: Int?, last: Int?) -> Int {
@@ -128,7 +23,7 @@ spec fn lead(seq: Int?, last: Int?) -> Int {
 // What became of a line that wasn't refused.
 type Handling = accepted | dropped(at: Time) | repeat(Repeat) | blank
 
-fn pass_line(edit filter: Filter, edit sequence: Sequence, line: [u8]) -> Handling {
+fn pass_line(edit filter: Filter, edit sequence: Sequence, outlet: Outlet, line: [u8]) -> Handling {
   // A line is never skipped, unless it's blank or a repeat. Rule 14: one that's dropped still moves
   // the clock and uses up its number.
   claim if succeeds
@@ -154,7 +49,7 @@ fn pass_line(edit filter: Filter, edit sequence: Sequence, line: [u8]) -> Handli
       and entry.event is :change(change)
       and change.action is :takedown
       and lead(entry.seq, (old sequence).last) <= 1
-      and (entry.seq is not none or not (old sequence).is_required) {
+      and (entry.seq is not none or outlet is :direct) {
     succeeds
   }
 
@@ -176,7 +71,7 @@ fn pass_line(edit filter: Filter, edit sequence: Sequence, line: [u8]) -> Handli
 
   if line.trim().is_empty() { return :blank }
   Entry { seq, event } = lines.parse(line)
-  if sequence.is_required and seq is none and event is :change(_) {
+  if outlet is :saved(_) and seq is none and event is :change(_) {
     fail Malformed { reason: `with --state, a change needs its "seq"` }
   }
 
@@ -202,9 +97,9 @@ type Outcome =
   | output_lost(system.FsError)
   | store_failed(StoreError)
 
-fn pass_input(file: cli.FileOrDash?, edit filter: Filter, edit store: Store?) -> Outcome {
+fn pass_input(file: cli.FileOrDash?, edit filter: Filter, edit outlet: Outlet) -> Outcome {
   // Each line is handled once and in order, and none is read after a bad line or a loss of output.
-  claim before pass_line(_, _, line) {
+  claim before pass_line(_, _, _, line) {
     pass_line.calls.size + 1 == io.Reader.read_line.calls.size
       and last io.Reader.read_line returned next
       and next is some(text)
@@ -219,13 +114,14 @@ fn pass_input(file: cli.FileOrDash?, edit filter: Filter, edit store: Store?) ->
 
   // Rule 12. A read can only wait once all that came before it has been delivered.
   claim before io.Reader.read_line(reader, _) {
-    reader.buffered().has('\n') or after pass_line(_, _, _) returned _ { deliver returned _ }
+    reader.buffered().has('\n')
+      or after pass_line(_, _, _, _) returned _ { Outlet.deliver returned _ }
   }
 
-  claim before io.Reader.read_line(_, _) { deliver never failed }
-  claim before deliver(open, _) {
-    open is none
-      or after pass_line(_, _, _) returned :accepted | :dropped(_) { Store.add_input called }
+  claim before io.Reader.read_line(_, _) { Outlet.deliver never failed }
+  claim before Outlet.deliver(open, _) {
+    open is :direct
+      or after pass_line(_, _, _, _) returned :accepted | :dropped(_) { Store.add_input called }
   }
 
   // Rule 7. The line that's named is the last that was handled, so it's safe to resume after it.
@@ -241,25 +137,25 @@ fn pass_input(file: cli.FileOrDash?, edit filter: Filter, edit store: Store?) ->
 
   // These are for the proof of rule 7 in `run`.
   claim (result is :output_lost(_)) == Stdout.flush returned :failed(_)
-  claim (store is none) == (old store is none)
-  claim if old store is not none { print_all never called }
+  claim (outlet is :direct) == (old outlet is :direct)
+  claim if old outlet is :saved(_) { print_all never called }
 
-  var number = 0, sequence = Sequence { last: store?.position, is_required: store is not none }
+  var number = 0, sequence = Sequence { last: outlet.position() }
   var announced: Seq? = none  // The last accepted number when repeats were last announced.
   {
     var input = io.reader_or_stdin(file?.path())
     while input.read_line() is some(line) {
-      invariant (store is none) == (old store is none)
+      invariant (outlet is :direct) == (old outlet is :direct)
 
       number += 1
-      match pass_line(edit filter, edit sequence, line) {
-        :accepted => if edit store is some(open) { open.add_input(line, sequence.last) }
+      match pass_line(edit filter, edit sequence, outlet, line) {
+        :accepted => outlet.add_input(line, sequence.last)
         :dropped(at) => {
           Log.line("coalesce: line {number}: dropped, since its item was just removed")
 
           // A recovery accepts each line that was saved, so this one is saved as a tick.
-          if edit store is some(open) {
-            open.add_input(lines.format_tick(at).into_bytes(), sequence.last)
+          if outlet is :saved(_) {
+            outlet.add_input(lines.format_tick(at).into_bytes(), sequence.last)
           }
         }
         :repeat(Repeat { found, last }) => if announced != last {
@@ -271,10 +167,10 @@ fn pass_input(file: cli.FileOrDash?, edit filter: Filter, edit store: Store?) ->
         :blank => {}
       }
 
-      send(edit store, filter.take_output())
+      outlet.send(filter.take_output())
 
       // Before taking more input, save, and make sure that the output still goes somewhere.
-      if not input.buffered().has('\n') { deliver(edit store, filter) }
+      if not input.buffered().has('\n') { outlet.deliver(filter) }
     }
   } catch e {
     return match e {
@@ -294,40 +190,40 @@ fn pass_input(file: cli.FileOrDash?, edit filter: Filter, edit store: Store?) ->
 fn run(options: Options, limits: Limits) -> Outcome {
   // All that the filter gives out is sent, once and in order, before another line is handled.
   claim never uses Stdout except [print_all, write_lines, flush_output]
-  claim never uses print_all except [send]
-  claim never uses write_lines except [deliver, recover]
+  claim never uses print_all except [Outlet.send]
+  claim never uses write_lines except [Outlet.deliver, Outlet.open]
   claim if options.state is none { write_lines never called }
-  claim before send(open, changes) {
-    (open is none) == (options.state is none)
-      and send.calls.size + 1 == Filter.take_output.calls.size
+  claim before Outlet.send(open, changes) {
+    (open is :direct) == (options.state is none)
+      and Outlet.send.calls.size + 1 == Filter.take_output.calls.size
       and last Filter.take_output returned taken
       and identical(taken, changes)
   }
 
-  claim before pass_line(_, _, _) { send.calls.size == pass_line.calls.size }
+  claim before pass_line(_, _, _, _) { Outlet.send.calls.size == pass_line.calls.size }
 
   // Rule 6. However the input ends, the filter is finished, and what it held is sent. Only a run
   // with a store can leave that to the next one.
   claim if options.state is none or result is not :output_lost(_) | :store_failed(_) {
-    Filter.finish returned _ and after send(_, _) returned _ { deliver called }
+    Filter.finish returned _ and after Outlet.send(_, _) returned _ { Outlet.deliver called }
   }
 
-  claim after Filter.finish(_) returned _ { send called }
-  claim before pass_line(_, _, _) { Filter.finish never called }
+  claim after Filter.finish(_) returned _ { Outlet.send called }
+  claim before pass_line(_, _, _, _) { Filter.finish never called }
 
   // Rule 7. All that was printed is known to have been written, or else the outcome says so.
   claim after print_all(_) returned _ { Stdout.flush called }
   claim (result is :output_lost(_)) == Stdout.flush returned :failed(_)
 
   {
-    var filter = Filter(options.window.ms(), options.quiet?.ms()), store: Store? = none
-    if options.state is some(folder) { store = recover(folder.path(), options, limits) }
-    outcome = pass_input(options.file, edit filter, edit store)
+    var filter = Filter(options.window.ms(), options.quiet?.ms())
+    var outlet = Outlet.open(options, limits)
+    outcome = pass_input(options.file, edit filter, edit outlet)
 
     // Going on would skip a number or print one that isn't saved. The next run sends the rest.
-    if store is not none and outcome is :output_lost(_) | :store_failed(_) { return outcome }
-    send(edit store, filter.finish())
-    deliver(edit store, filter)
+    if outlet is :saved(_) and outcome is :output_lost(_) | :store_failed(_) { return outcome }
+    outlet.send(filter.finish())
+    outlet.deliver(filter)
     outcome
   } catch e {
     match e {

@@ -10,10 +10,8 @@ pub data Gap { expected: Int, found: Seq }
 // The line's number has been used already.
 pub data Repeat { found: Seq, last: Seq }
 
-pub data Sequence {
-  last: Seq?,         // The number of the latest numbered line that was accepted.
-  is_required: Bool,  // Whether every change needs a number.
-}
+// `last` is the latest number that a line has used up.
+pub data Sequence { last: Seq? }
 
 // Returns none if a line with this number has to be handled. Fails with a Gap.
 pub fn Sequence.find_repeat(self, seq: Seq?) -> Repeat? {
