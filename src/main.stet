@@ -5,94 +5,20 @@ import cli
 import io
 import sockets
 import system
-import ./change { Time }
-import ./coalescer { Conflict }
 import ./filter { Filter }
-import ./lines { Entry, Malformed }
+import ./handling { Refusal, pass_line }
+import ./lines
+import ./messages { Notices, report, report_store_error }
 import ./options { Options }
 import ./outlet { Outlet }
 import ./printing { OutputLost, flush_output, print_all, write_lines }
-import ./sequence { Gap, Repeat, Seq, Sequence }
+import ./sequence { Sequence }
 import ./store { Limits, Store, StoreError, saved_position }
 
-// How far a line's number is above the last that was accepted. Without both, it's simply the next.
-spec fn lead(seq: Int?, last: Int?) -> Int {
-  if seq is some(number) and last is some(before) { number - before } else { 1 }
-}
-
-// What became of a line that wasn't refused.
-type Handling = accepted | dropped(at: Time) | repeat(Repeat) | blank
-
-fn pass_line(edit filter: Filter, edit sequence: Sequence, outlet: Outlet, line: [u8]) -> Handling {
-  // A line is never skipped, unless it's blank or a repeat. Rule 14: one that's dropped still moves
-  // the clock and uses up its number.
-  claim if succeeds
-      and not line.trim().is_empty()
-      and lines.parse(line) returns entry
-      and lead(entry.seq, (old sequence).last) > 0 {
-    sequence.last == (entry.seq else (old sequence).last) and match entry.event {
-      :tick(now) => filter.clock() == max((old filter).clock(), now)
-      :change(change) if (old filter).is_racing(change) => result == :dropped(change.at)
-        and identical(filter.accepted, (old filter).accepted)
-        and filter.clock() == max((old filter).clock(), change.at)
-      :change(change) =>
-        result is :accepted and identical(filter.accepted, (old filter).accepted + [change])
-    }
-  }
-
-  // Rule 8. No line takes the clock past fourteen nines, and a malformed one changes nothing.
-  claim filter.clock() <= max((old filter).clock(), 99_999_999_999_999)
-  claim if fails Malformed(_) { identical(filter, old filter) }
-
-  // Rule 4. A well-formed takedown never stops the feed, unless its number is wrong or missing.
-  claim if lines.parse(line) returns entry
-      and entry.event is :change(change)
-      and change.action is :takedown
-      and lead(entry.seq, (old sequence).last) <= 1
-      and (entry.seq is not none or outlet is :direct) {
-    succeeds
-  }
-
-  // Rule 9. A repeat is skipped and a gap is refused, and neither changes anything.
-  claim if not line.trim().is_empty() and lines.parse(line) returns entry {
-    ahead = lead(entry.seq, (old sequence).last)
-    if ahead != 1 {
-      identical(filter, old filter) and sequence == old sequence and succeeds == (ahead < 1)
-    }
-  }
-
-  // No refused line uses up its number.
-  claim if fails { sequence == old sequence }
-
-  // A line that's skipped leaves nothing to save.
-  claim if succeeds and result is :repeat(_) | :blank {
-    identical(filter, old filter) and sequence == old sequence
-  }
-
-  if line.trim().is_empty() { return :blank }
-  Entry { seq, event } = lines.parse(line)
-  if outlet is :saved(_) and seq is none and event is :change(_) {
-    fail Malformed { reason: `with --state, a change needs its "seq"` }
-  }
-
-  if sequence.find_repeat(seq) is some(repeat) { return :repeat(repeat) }
-  var handling = Handling.accepted
-  match take event {
-    :tick(now) => filter.tick(now)
-    :change(change) => {
-      at = change.at
-      if not filter.accept(change) { handling = :dropped(at) }
-    }
-  }
-
-  sequence.accept(seq)
-  handling
-}
-
-type Outcome =
+pub type Outcome =
   | end_of_input(after_line: Int)
   | canceled(after_line: Int)
-  | bad_line(number: Int, reason: Text)
+  | bad_line(number: Int, refusal: Refusal)
   | unreadable(after_line: Int, problem: io.Error)
   | output_lost(system.FsError)
   | store_failed(StoreError)
@@ -140,31 +66,23 @@ fn pass_input(file: cli.FileOrDash?, edit filter: Filter, edit outlet: Outlet) -
   claim (outlet is :direct) == (old outlet is :direct)
   claim if old outlet is :saved(_) { print_all never called }
 
-  var number = 0, sequence = Sequence { last: outlet.position() }
-  var announced: Seq? = none  // The last accepted number when repeats were last announced.
+  var number = 0, sequence = Sequence { last: outlet.position() }, notices = Notices()
   {
     var input = io.reader_or_stdin(file?.path())
     while input.read_line() is some(line) {
       invariant (outlet is :direct) == (old outlet is :direct)
 
       number += 1
-      match pass_line(edit filter, edit sequence, outlet, line) {
+      handling = pass_line(edit filter, edit sequence, outlet, line)
+      notices.tell(number, handling)
+      match handling {
         :accepted => outlet.add_input(line, sequence.last)
-        :dropped(at) => {
-          Log.line("coalesce: line {number}: dropped, since its item was just removed")
 
-          // A recovery accepts each line that was saved, so this one is saved as a tick.
-          if outlet is :saved(_) {
-            outlet.add_input(lines.format_tick(at).into_bytes(), sequence.last)
-          }
+        // A recovery accepts each line that was saved, so this one is saved as a tick.
+        :dropped(at) => if outlet is :saved(_) {
+          outlet.add_input(lines.format_tick(at).into_bytes(), sequence.last)
         }
-        :repeat(Repeat { found, last }) => if announced != last {
-          Log.line(
-            "coalesce: line {number}: skipping repeats: got seq {found}, but the last accepted is {last}"
-          )
-          announced = last
-        }
-        :blank => {}
+        :repeat(_) | :blank => {}
       }
 
       outlet.send(filter.take_output())
@@ -174,9 +92,7 @@ fn pass_input(file: cli.FileOrDash?, edit filter: Filter, edit outlet: Outlet) -
     }
   } catch e {
     return match e {
-      Malformed(problem) => :bad_line(number, problem.reason)
-      Gap(gap) => :bad_line(number, "expected seq {gap.expected}, but got {gap.found}")
-      Conflict(conflict) => :bad_line(number, conflict.message)
+      Refusal(refusal) => :bad_line(number, refusal)
       io.Error { reason: :canceled, .. } => :canceled(number)
       io.Error(problem) => :unreadable(number, problem)
       OutputLost(lost) => :output_lost(lost.reason)
@@ -233,46 +149,11 @@ fn run(options: Options, limits: Limits) -> Outcome {
   }
 }
 
-fn explain(problem: StoreError) -> LogLine {
-  match problem {
-    :in_use => "the state folder is in use by another filter"
-    :damaged => "the state folder is damaged"
-    :unusable(cause) => "the state folder is unusable: {cause}"
-    :not_given_out(last) => "--resend-after is above the last seq given out, which is {last}"
-    :not_kept(first) => "--resend-after is too early: output before seq {first} is no longer kept"
-  }
-}
-
-// Says how the run ended, and returns the exit code.
-fn report(outcome: Outcome, is_signaled: Bool, has_state: Bool) -> u8 {
-  match outcome {
-    :end_of_input(_) if not is_signaled => 0
-    :end_of_input(number) | :canceled(number) =>
-      io.report(2, "coalesce: stopped after line {number}")
-    :bad_line(number, reason) =>
-      io.report(1, "coalesce: line {number}: {system.unquoted_line(reason)}")
-    :unreadable(0, problem) => io.report(2, "coalesce: {problem}")
-    :unreadable(number, problem) => io.report(2, "coalesce: {problem}; stopped after line {number}")
-    :output_lost(reason) => {
-      exit_code: u8 = if reason is :closed { 141 } else { 101 }
-      message: LogLine = "coalesce: output was lost: {reason}"
-
-      // Lines that were written may never have been read, and only the index knows which.
-      advice: LogLine = "restart with --resend-after and the last number that the index kept"
-      io.report(exit_code, if has_state { "{message}; {advice}" } else { message })
-    }
-    :store_failed(problem) => io.report(2, "coalesce: {explain(problem)}")
-  }
-}
-
 fn print_position(folder: Path) -> u8 {
   claim never uses Stdin
   claim never uses files except [files.read, io.sync, io.sync_parent]
 
-  position = saved_position(folder) catch e {
-    return report(:store_failed(e), is_signaled: false, has_state: true)
-  }
-
+  position = saved_position(folder) catch e { return report_store_error(e) }
   Console.print(if position is some(seq) { "{seq}" } else { "none" })
   0
 }
@@ -287,15 +168,15 @@ pub fn main_with(limits: Limits) -> u8 {
 
   // A signal cancels the read, so `run` still sends what's held. The hour is for a slow reader.
   (outcome, received) = sockets.until_signal([:int, :term, :hup], 1h, () => run(options, limits))
-  has_state = options.state is not none
-  if received is some(:pipe) and not has_state { return 141 }  // `| head` needs no message.
-  exit_code = report(outcome, received is not none, has_state)
+  signal = received else return report(outcome, options)
+  if signal is :pipe and options.state is none { return 141 }  // `| head` needs no message.
+
+  // A signal that comes after the end of the input still says where it stopped.
+  exit_code =
+    report(if outcome is :end_of_input(number) { :canceled(number) } else { outcome }, options)
 
   // If output was lost or saving failed, ending by the signal would look like a clean stop.
-  if received is some(signal) and outcome is not :output_lost(_) | :store_failed(_) {
-    Signals.exit_with_signal(signal)
-  }
-
+  if outcome is not :output_lost(_) | :store_failed(_) { Signals.exit_with_signal(signal) }
   exit_code
 }
 

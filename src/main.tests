@@ -1,6 +1,7 @@
 // These tests run the real main on a simulated machine.
 import system { FakeLog, FakeStdin, FsError }
 import server/scenarios { CommandResult, becomes_true, run_command, start_command }
+import ./change { Time }
 import ./command { expect_run, with_tool }
 import ./histories { Small, Step, history_of }
 import ./model { Model }
@@ -199,9 +200,10 @@ BrokenInput is system.Stdin {
 // A scenario's input can't fail, so this does what main does when there's no signal.
 fn run_until_read_fails(take input: BrokenInput, window: Time, room: Int) -> CommandResult {
   with Stdin = take input, Stdout, Console = SmallDisk { room }, Log = FakeLog.new() {
-    outcome = run(options_with(window), Limits {})
+    options = options_with(window)
+    outcome = run(options, Limits {})
     CommandResult {
-      exit_code: report(outcome, is_signaled: false, has_state: false),
+      exit_code: report(outcome, options),
       stdout: Console.printed,
       stderr: Log.lines.map(line => "{line}\n").join(""),
     }
