@@ -2,8 +2,8 @@
 import io
 import system
 import ./handling { Handling, Refusal }
-import ./main { Outcome }
 import ./options { Options }
+import ./outcome { Outcome, Stop }
 import ./sequence { Repeat, Seq }
 import ./store { StoreError }
 
@@ -28,12 +28,7 @@ pub fn Notices.tell(edit self, number: Int, handling: Handling) {
 // Says how the run ended, and returns the exit code.
 pub fn report(outcome: Outcome, options: Options) -> u8 {
   match outcome {
-    :end_of_input(_) => 0
-    :canceled(number) => io.report(2, "coalesce: stopped after line {number}")
-    :bad_line(number, refusal) =>
-      io.report(1, "coalesce: line {number}: {system.unquoted_line(explain(refusal))}")
-    :unreadable(0, problem) => io.report(2, "coalesce: {problem}")
-    :unreadable(number, problem) => io.report(2, "coalesce: {problem}; stopped after line {number}")
+    :stopped(stop) => report_stop(stop)
     :output_lost(reason) => {
       exit_code: u8 = if reason is :closed { 141 } else { 101 }
       message: LogLine = "coalesce: output was lost: {reason}"
@@ -43,6 +38,17 @@ pub fn report(outcome: Outcome, options: Options) -> u8 {
       io.report(exit_code, if options.state is none { message } else { "{message}; {advice}" })
     }
     :store_failed(problem) => report_store_error(problem)
+  }
+}
+
+fn report_stop(stop: Stop) -> u8 {
+  match stop {
+    :end_of_input(_) => 0
+    :canceled(number) => io.report(2, "coalesce: stopped after line {number}")
+    :bad_line(number, refusal) =>
+      io.report(1, "coalesce: line {number}: {system.unquoted_line(explain(refusal))}")
+    :unreadable(0, problem) => io.report(2, "coalesce: {problem}")
+    :unreadable(number, problem) => io.report(2, "coalesce: {problem}; stopped after line {number}")
   }
 }
 
