@@ -23,6 +23,10 @@ pub type Action = create(Listing) | update(Update) | delete | takedown
 
 pub data Change { at: Time, item: Item, action: Action }
 
+// What became of a change that wasn't refused. Refusing one is a failure. A change is dropped if it
+// raced with a removal, and then only its time counts.
+pub type Verdict = accepted | dropped(at: Time)
+
 // Sellouts and takedowns can't wait. A sellout is an adjustment that takes the last of the stock.
 pub fn Action.is_urgent(self) -> Bool {
   match self {

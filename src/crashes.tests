@@ -81,7 +81,7 @@ test "after a kill at any line, the next run sends just what a clean stop would 
 ) with scenarios {
   feed = feed_of(steps)
   var model = Model(window, quiet.map(ms => Int(ms)))
-  for change in feed.changes { expect model.accept(change) }
+  for change in feed.changes { expect model.accept(change) is :accepted }
   sent = model.out.size
   model.flush()
   expected = numbered_from(1, model.out)

@@ -1,5 +1,5 @@
 // A whole run of the filter. The claims here are about all that it has taken in and given out.
-import ./change { Change, Item, Time }
+import ./change { Change, Item, Time, Verdict }
 import ./coalescer { Coalescer, Run, Snapshot, is_sellout_or_takedown, sends_nothing_early }
 import ./meaning {
   Branch, Level, View, is_quiet_since, races_are_unsound, races_with_removal, removed_at, view_of,
@@ -92,10 +92,9 @@ pub fn Filter.new(window: Time, quiet: Time?) -> Filter {
   Filter { coalescer: Coalescer(window, quiet) }
 }
 
-// Returns false if the change is dropped, since it raced with a removal. Then, or if this fails
-// with a Conflict, it has only moved the clock.
-pub fn Filter.accept(edit self, take change: Change) -> Bool {
-  spec is_accepted = succeeds and result
+// Fails with a Conflict. A change that's refused or dropped has only moved the clock.
+pub fn Filter.accept(edit self, take change: Change) -> Verdict {
+  spec is_accepted = succeeds and result is :accepted
   claim identical(@accepted, if is_accepted { old @accepted + [old change] } else { old @accepted })
   claim identical(@taken, old @taken)
   claim @clock() == max((old self).clock(), (old change).at)
@@ -107,11 +106,11 @@ pub fn Filter.accept(edit self, take change: Change) -> Bool {
   // Rule 14. A change that races with a removal doesn't stop the feed, and the part of the
   // filter that holds and sends changes never sees it.
   claim if (old self).is_racing(old change) {
-    succeeds and not result and Coalescer.accept never called
+    succeeds and result == :dropped((old change).at) and Coalescer.accept never called
   }
 
   // No other change is dropped.
-  claim if succeeds and not result { (old self).is_racing(old change) }
+  claim if succeeds and result is :dropped(_) { (old self).is_racing(old change) }
 
   // Rule 4. A sellout or a takedown is sent at once, as it came.
   claim if is_accepted and is_sellout_or_takedown((old change).action) {
@@ -154,7 +153,7 @@ pub fn Filter.accept(edit self, take change: Change) -> Bool {
     }
 
     @tick(change.at)
-    return false
+    return :dropped(change.at)
   }
 
   prove every item: Item {
@@ -176,7 +175,7 @@ pub fn Filter.accept(edit self, take change: Change) -> Bool {
   @removals.sweep(clock, cutoff)
   prove @removals.recalls(accepted, cutoff)
   @accepted = proof_only(accepted)
-  true
+  :accepted
 }
 
 pub fn Filter.tick(edit self, now: Time) {

@@ -1,13 +1,13 @@
 // What one line of input does to the filter.
-import ./change { Time }
+import ./change { Verdict }
 import ./coalescer { Conflict }
 import ./filter { Filter }
 import ./lines { Entry }
 import ./outlet { Outlet }
 import ./sequence { Gap, Repeat, Sequence }
 
-// What became of a line that wasn't refused.
-pub type Handling = accepted | dropped(at: Time) | repeat(Repeat) | blank
+// What became of a line that wasn't refused. A new tick is always accepted.
+pub type Handling = new(Verdict) | repeat(Repeat) | blank
 
 // Why a line stops the feed.
 pub type Refusal = malformed(reason: Text) | unnumbered | gap(Gap) | conflict(Conflict)
@@ -31,11 +31,11 @@ pub fn pass_line(
       and lead(entry.seq, (old sequence).last) > 0 {
     sequence.last == (entry.seq else (old sequence).last) and match entry.event {
       :tick(now) => filter.clock() == max((old filter).clock(), now)
-      :change(change) if (old filter).is_racing(change) => result == :dropped(change.at)
+      :change(change) if (old filter).is_racing(change) => result == :new(:dropped(change.at))
         and identical(filter.accepted, (old filter).accepted)
         and filter.clock() == max((old filter).clock(), change.at)
       :change(change) =>
-        result is :accepted and identical(filter.accepted, (old filter).accepted + [change])
+        result is :new(:accepted) and identical(filter.accepted, (old filter).accepted + [change])
     }
   }
 
@@ -74,16 +74,14 @@ pub fn pass_line(
   repeat = sequence.find_repeat(seq) catch gap { fail Refusal.gap(gap) }
   if repeat is some(numbers) { return :repeat(numbers) }
 
-  var handling = Handling.accepted
-  match take event {
-    :tick(now) => filter.tick(now)
-    :change(change) => {
-      at = change.at
-      is_accepted = filter.accept(change) catch conflict { fail Refusal.conflict(conflict) }
-      if not is_accepted { handling = :dropped(at) }
+  verdict: Verdict = match take event {
+    :tick(now) => {
+      filter.tick(now)
+      :accepted
     }
+    :change(change) => filter.accept(change) catch conflict { fail Refusal.conflict(conflict) }
   }
 
-  sequence.accept(seq)
-  handling
+  sequence.use_up(seq)
+  :new(verdict)
 }

@@ -14,14 +14,15 @@ pub fn Notices.new() -> Notices { Notices {} }
 
 pub fn Notices.tell(edit self, number: Int, handling: Handling) {
   match handling {
-    :dropped(_) => Log.line("coalesce: line {number}: dropped, since its item was just removed")
+    :new(:dropped(_)) =>
+      Log.line("coalesce: line {number}: dropped, since its item was just removed")
     :repeat(Repeat { found, last }) => if @announced_row != last {
       Log.line(
         "coalesce: line {number}: skipping repeats: got seq {found}, but the last accepted is {last}"
       )
       @announced_row = last
     }
-    :accepted | :blank => {}
+    :new(:accepted) | :blank => {}
   }
 }
 

@@ -1,7 +1,7 @@
 // A slow filter, written from README.md and NOTES.md. It keeps each waiting change as it came, in
 // one list, and only adds them up as they leave. It calls none of the filter's code.
 import ./catalog { Catalog }
-import ./change { Action, Adjustment, Change, Fields, Item, Listing, Time, Update }
+import ./change { Action, Adjustment, Change, Fields, Item, Listing, Time, Update, Verdict }
 import ./histories { is_at_or_below, is_sellout_or_takedown }
 
 data Waiting { change: Change, turn: (Time, Int) }
@@ -9,46 +9,48 @@ data Waiting { change: Change, turn: (Time, Int) }
 pub type Model {
   window: Time,
   quiet: Time?,
+  drops_races: Bool = true,
   clock: Time = 0,
   arrivals: Int = 0,
   waiting: List<Waiting> = [],
-  history: List<Change> = [],
+  accepted: List<Change> = [],
   pub readonly out: List<Change> = [],
 }
 
 pub fn Model.new(window: Time, quiet: Time? = none) -> Model { Model { window, quiet } }
 
-pub type Verdict = accepted | dropped | refused
+// Stands for a coalescer by itself, as a recovery uses one.
+pub fn Model.without_drops(window: Time, quiet: Time?) -> Model {
+  Model { window, quiet, drops_races: false }
+}
 
-pub fn Model.handle(edit self, change: Change) -> Verdict {
+pub data Refused {}
+
+pub fn Model.accept(edit self, change: Change) -> Verdict {
   @advance(change.at)
-  if @is_racing(change) { return :dropped }
-  if not @accept(change) { return :refused }
-  @history.push(change)
+  if @drops_races and @is_racing(change) { return :dropped(change.at) }
+  if not could_be_true(@waiting.map(entry => entry.change) + [change]) { fail Refused {} }
+  @accepted.push(change)
+  @hold_or_send(change)
   :accepted
 }
 
 fn Model.is_racing(self, change: Change) -> Bool {
   if change.action is :takedown { return false }
-  for n, removal in @history {
-    is_created_again = (@history[n..] + [change]).any(later => {
+  for n, removal in @accepted {
+    is_recent = removal.action is :delete | :takedown and @clock < removal.at + @window
+    if not is_recent or not is_at_or_below(change, removal.item) { continue }
+    is_created_again = (@accepted[n..] + [change]).any(later => {
       later.item == removal.item and later.action is :create(_)
     })
 
-    is_just_removed = removal.action is :delete | :takedown
-      and @clock < removal.at + @window
-      and not is_created_again
-    if is_just_removed and is_at_or_below(change, removal.item) { return true }
+    if not is_created_again { return true }
   }
 
   false
 }
 
-// For a change that doesn't race with a removal. Returns false if it's refused.
-pub fn Model.accept(edit self, change: Change) -> Bool {
-  @advance(change.at)
-  if not could_be_true(@waiting.map(entry => entry.change) + [change]) { return false }
-
+fn Model.hold_or_send(edit self, change: Change) {
   item = change.item
   is_new = @is_new(item)
   var turn = (change.at, @arrivals)
@@ -64,7 +66,7 @@ pub fn Model.accept(edit self, change: Change) -> Bool {
         or (entry.change.item == item and entry.change.action is :delete)
     })
 
-    return true
+    return
   } else if change.action is :delete {
     for entry in @waiting {
       if is_at_or_below(entry.change, item) { turn = min(turn, entry.turn) }
@@ -80,8 +82,6 @@ pub fn Model.accept(edit self, change: Change) -> Bool {
     @waiting.push(Waiting { change, turn })
     @advance(change.at)
   }
-
-  true
 }
 
 pub fn Model.advance(edit self, now: Time) {

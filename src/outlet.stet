@@ -1,5 +1,5 @@
 // Where the filter's output goes. All that --state changes about a run's output is here.
-import ./change { Change }
+import ./change { Change, Verdict }
 import ./filter { Filter }
 import ./options { Options }
 import ./printing { OutputLost, flush_output, print_all, write_lines }
@@ -29,8 +29,8 @@ pub fn Outlet.position(self) -> Seq? {
 }
 
 // Keeps what a recovery needs of a line.
-pub fn Outlet.add_input(edit self, take line: List<u8>, position: Seq?) {
-  if edit self is :saved(store) { store.add_input(line, position) }
+pub fn Outlet.add_input(edit self, take line: List<u8>, verdict: Verdict, position: Seq?) {
+  if edit self is :saved(store) { store.add_input(line, verdict, position) }
 }
 
 // The changes are only sure to reach the reader after `deliver`.

@@ -143,7 +143,7 @@ test "an item that's removed again is just removed from its highest stamp" with 
 fn check_bans(changes: [Change], window: Time, quiet: Time?) {
   var filter = Filter(window, quiet), banned_until = Map<Item, Int>()
   for change in changes {
-    _ = filter.accept(change) catch _ { false }
+    _ = filter.accept(change) catch _ {}
     if change.action is :create(_) { _ = banned_until.swap_remove(change.item) }
     for sent in filter.take_output() {
       if sent.action is :takedown { continue }
@@ -171,11 +171,10 @@ fn check_drops(changes: [Change], window: Time, quiet: Time, limits: Limits) {
   var model = Model(window, quiet), input = List<Change>(), drops = List<Int>()
   for change in changes.map(without_shop_stock) {
     var next = copy model
-    verdict = next.handle(change)
-    if verdict is :refused { continue }
+    verdict = next.accept(change) catch _ { continue }
     model = next
     input.push(change)
-    if verdict is :dropped { drops.push(input.size) }
+    if verdict is :dropped(_) { drops.push(input.size) }
   }
 
   sent = model.out.size

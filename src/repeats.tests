@@ -81,7 +81,7 @@ test "repeating any earlier lines at any point never changes the output" (
   changes = history_of(steps).changes.map(without_shop_stock)
   var rng = random.new(seed), model = Model(window), input = "", stderr = ""
   for n, change in changes {
-    expect model.accept(change)
+    expect model.accept(change) is :accepted
     input.add(numbered(line_of(change), first_seq + n))
     for repeats in 0..rng.below(3) {
       earlier = rng.below(n + 1)

@@ -8,7 +8,7 @@ import ./coalescer { Coalescer }
 import ./histories {
   History, Move, Place, Small, Step, history_of, is_at_or_below, is_sellout_or_takedown,
 }
-import ./model { Model }
+import ./model { Model, Refused }
 
 // Whether the index shows the item as it once was, and no change to it since then is due.
 // `past[n]` is the catalog after n changes.
@@ -169,11 +169,18 @@ fn calmed(step: Step) -> Step {
 
 // Each change is refused or not, and each line goes out, just as the model has it.
 fn check_against_model(changes: [Change], window: Time, quiet: Time? = none) {
-  var coalescer = Coalescer(window, quiet), out = List<Change>(), model = Model(window, quiet)
+  var coalescer = Coalescer(window, quiet)
+  var out = List<Change>()
+  var model = Model.without_drops(window, quiet)
   for change in changes {
-    var is_accepted = true
-    coalescer.accept(change, edit out) catch _ { is_accepted = false }
-    expect is_accepted == model.accept(change)
+    var is_refused = false
+    coalescer.accept(change, edit out) catch _ { is_refused = true }
+    if is_refused {
+      expect model.accept(change) fails Refused {}
+    } else {
+      expect model.accept(change) is :accepted
+    }
+
     expect out.size == model.out.size
   }
 
@@ -310,7 +317,7 @@ test "a coalescer that's brought back from a snapshot at any point goes on as th
     var coalescer = Coalescer(window, quiet), out = List<Change>(), model = Model(window, quiet)
     for change in history_of(histories.busy_steps(edit rng, 80)).changes {
       coalescer.accept(change, edit out)
-      expect model.accept(change)
+      expect model.accept(change) is :accepted
       if rng.below(4) == 0 { coalescer = Coalescer.restore(coalescer.snapshot()) }
     }
 

@@ -3,7 +3,6 @@ import cli
 import io
 import ./filter { Filter }
 import ./handling { Refusal, pass_line }
-import ./lines
 import ./messages { Notices }
 import ./options { Options }
 import ./outcome { Outcome, Stop }
@@ -36,8 +35,7 @@ fn pass_input(file: cli.FileOrDash?, edit filter: Filter, edit outlet: Outlet) -
 
   claim before io.Reader.read_line(_, _) { Outlet.deliver never failed }
   claim before Outlet.deliver(open, _) {
-    open is :direct
-      or after pass_line(_, _, _, _) returned :accepted | :dropped(_) { Store.add_input called }
+    open is :direct or after pass_line(_, _, _, _) returned :new(_) { Store.add_input called }
   }
 
   // Rule 7. The line that's named is the last that was handled, so it's safe to resume after it.
@@ -69,16 +67,7 @@ fn pass_input(file: cli.FileOrDash?, edit filter: Filter, edit outlet: Outlet) -
       number += 1
       handling = pass_line(edit filter, edit sequence, outlet, line)
       notices.tell(number, handling)
-      match handling {
-        :accepted => outlet.add_input(line, sequence.last)
-
-        // A recovery accepts each line that was saved, so this one is saved as a tick.
-        :dropped(at) => if outlet is :saved(_) {
-          outlet.add_input(lines.format_tick(at).into_bytes(), sequence.last)
-        }
-        :repeat(_) | :blank => {}
-      }
-
+      if handling is :new(verdict) { outlet.add_input(line, verdict, sequence.last) }
       outlet.send(filter.take_output())
 
       // Before taking more input, save, and make sure that the output still goes somewhere.

@@ -117,7 +117,7 @@ test "wherever a read fails, it names the last whole line if it has one and no o
   sent = input.bytes[..Int(position) % (input.size + 1)]
   whole_lines = sent.count(byte => byte == '\n')
   var model = Model(window)
-  for change in changes[..whole_lines] { expect model.accept(change) }
+  for change in changes[..whole_lines] { expect model.accept(change) is :accepted }
   model.flush()
 
   pieces = sent.chunks(1 + piece_size * 50).map(piece => copy piece)

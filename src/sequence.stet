@@ -20,4 +20,4 @@ pub fn Sequence.find_repeat(self, seq: Seq?) -> Repeat? {
   if found <= last { Repeat { found, last } } else { none }
 }
 
-pub fn Sequence.accept(edit self, seq: Seq?) { @last = seq else @last }
+pub fn Sequence.use_up(edit self, seq: Seq?) { @last = seq else @last }

@@ -5,7 +5,7 @@ import server/scenarios { CommandResult, run_command, start_command }
 import ./change { Change, Listing, Time }
 import ./command { Trigger, with_tool }
 import ./histories { Step, history_of }
-import ./model { Model }
+import ./model { Model, Refused }
 import ./texts { input_of, line_of, rest_of, sale }
 
 test "a bad line ends the run, after all that came before it has gone out" with scenarios {
@@ -91,7 +91,8 @@ fn check_run(changes: [Change], window: Time, ending: Ending) {
       creation = Change { at: at + 9, item: ["z"], action: :create(listing) }
       again = Change { ..creation, at: creation.at + window - 1 }
       input.add(line_of(creation) + line_of(again))
-      expect model.accept(creation) and not model.accept(again)
+      expect model.accept(creation) is :accepted
+      expect model.accept(again) fails Refused {}
     }
   }
 

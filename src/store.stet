@@ -2,9 +2,10 @@
 import bytes
 import io
 import tasks
-import ./change { Change, Time }
+import ./change { Change, Time, Verdict }
 import ./filter { Filter }
 import ./journal { Damaged, Journal, Mark }
+import ./lines
 import ./saved { Holding, Output, Record, Replay }
 import ./sequence { Seq }
 
@@ -136,8 +137,13 @@ pub fn Store.each_unwritten<E>(self, handle: fn([Text]) fails E) {
   }))
 }
 
-pub fn Store.add_input(edit self, take line: List<u8>, position: Seq?) {
-  @accepted.push(line)
+// A replay drops nothing, so a dropped line is saved as a tick.
+pub fn Store.add_input(edit self, take line: List<u8>, verdict: Verdict, position: Seq?) {
+  @accepted.push(match verdict {
+    :accepted => line
+    :dropped(at) => lines.format_tick(at).into_bytes()
+  })
+
   @position = position
 }
 

@@ -69,7 +69,7 @@ pub fn input_of(changes: [Change], edit model: Model) -> Text {
   var input = ""
   for n, change in changes.map(without_shop_stock) {
     input.add(line_of(change))
-    expect model.accept(change)
+    expect model.accept(change) is :accepted
     if n % 7 == 3 { input.add(" \r\n") }
     if n % 5 == 4 {
       input.add("\{\"op\":\"tick\",\"at\":{change.at + 2}}\r\n")
