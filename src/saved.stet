@@ -35,9 +35,12 @@ pub fn Output.drop_through(edit self, number: Int) {
   @after += count
 }
 
-// What's held is saved whole, or as the lines that were accepted since the record before. A
-// line that was dropped is saved as a tick.
-pub type Holding = whole(Snapshot) | accepted(List<List<u8>>)
+// What's held is saved whole, or as the input to replay since the record before. That has each
+// accepted line, and a tick for each dropped one.
+pub type Holding = whole(Snapshot) | input(List<List<u8>>)
+
+// Folders that are already on disk have the case's first name.
+pub Holding is Bytes { input as "accepted" }
 
 // A record is saved all at once, so the position always matches what's held and what was given out.
 pub data Record { position: Seq?, holding: Holding, output: Output }
@@ -64,7 +67,7 @@ pub fn Replay.apply(edit self, record: Record) {
   (@position, @given_out) = (record.position, record.output.last())
   match record.holding {
     :whole(snapshot) => @coalescer = Coalescer.restore(snapshot)
-    :accepted(input) => for line in input {
+    :input(input) => for line in input {
       @accept_again(line) catch _ { fail Damaged {} }
     }
   }

@@ -1,6 +1,6 @@
 import codec
 
-fn accepted(input: [Str]) -> Holding { :accepted(input.map(line => copy line.bytes)) }
+fn input(texts: [Str]) -> Holding { :input(texts.map(line => copy line.bytes)) }
 
 fn replay_of(records: [Record]) -> Replay {
   var replay = Replay()
@@ -14,7 +14,7 @@ fn replay_of(records: [Record]) -> Replay {
 test "a restart numbers what was held, and stamps it with the old clock" {
   record = Record {
     position: 8,
-    holding: accepted([
+    holding: input([
       `{"seq":6,"at":10,"op":"create","shop":"a"}`,
       `{"seq":7,"at":20,"op":"takedown","shop":"b"}`,
       `{"seq":8,"at":30,"op":"update","shop":"a","fields":{"open":true}}`,
@@ -34,7 +34,7 @@ test "a restart numbers what was held, and stamps it with the old clock" {
 test "a racing change that an earlier version accepted is still held after a recovery" {
   record = Record {
     position: 2,
-    holding: accepted([
+    holding: input([
       `{"seq":1,"at":10,"op":"takedown","shop":"a"}`,
       `{"seq":2,"at":20,"op":"delete","shop":"a"}`,
     ]),
@@ -68,13 +68,13 @@ test "a saved snapshot keeps any field's value as it was written" {
 }
 
 test "records that skip or repeat a number, or have a bad line, are damaged" {
-  first = Record { position: 1, holding: accepted([]), output: Output { after: 4, lines: ["5"] } }
+  first = Record { position: 1, holding: input([]), output: Output { after: 4, lines: ["5"] } }
   expect replay_of([first, Record { ..first, output: Output { after: 5 } }]).dropped == 4
   expect replay_of([
     first,
     Record { ..first, output: Output { after: each(4, 6) } },
   ]) fails Damaged {}
-  expect replay_of([Record { ..first, holding: accepted(["bad"]) }]) fails Damaged {}
+  expect replay_of([Record { ..first, holding: input(["bad"]) }]) fails Damaged {}
 }
 
 test "a snapshot that was saved before there was a quiet time still has its window" {
@@ -87,7 +87,7 @@ test "a snapshot that was saved before there was a quiet time still has its wind
   first = bytes.try_decode<Record>(encoded) else panic("an old record has to open")
   next = Record {
     position: 2,
-    holding: accepted([`{"seq":2,"at":109,"op":"update","shop":"a","fields":{"name":"Ani"}}`]),
+    holding: input([`{"seq":2,"at":109,"op":"update","shop":"a","fields":{"name":"Ani"}}`]),
     output: Output { after: 4 },
   }
 

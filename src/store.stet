@@ -29,8 +29,8 @@ pub type Store {
   journal: Journal,
   compact_size: Size,  // The journal's size when it was last rewritten.
   pub readonly position: Seq?,
-  accepted: List<List<u8>> = [],  // The input since the last save.
-  output: Output,                 // The output since the last save, which can't be printed yet.
+  input: List<List<u8>> = [],  // The lines to replay, since the last save.
+  output: Output,              // The output since the last save, which can't be printed yet.
 }
 
 // Saving goes on after a signal, and its failures mustn't be taken for those of the input.
@@ -61,7 +61,7 @@ fn journal_in(folder: Path) -> Path { "{folder}/journal" }
 fn rewrite(path: Path, written: Mark, latest: Record, limits: Limits) -> Journal {
   Journal.create(path, written, add => {
     _ = each_record(path, record => {
-      var kept = Record { ..record, holding: :accepted([]) }
+      var kept = Record { ..record, holding: :input([]) }
       kept.output.drop_through(written - limits.kept_lines)
       if not kept.output.lines.is_empty() { add(bytes.encode(kept)) }
     })
@@ -139,7 +139,7 @@ pub fn Store.each_unwritten<E>(self, handle: fn([Text]) fails E) {
 
 // A replay drops nothing, so a dropped line is saved as a tick.
 pub fn Store.add_input(edit self, take line: List<u8>, verdict: Verdict, position: Seq?) {
-  @accepted.push(match verdict {
+  @input.push(match verdict {
     :accepted => line
     :dropped(at) => lines.format_tick(at).into_bytes()
   })
@@ -149,7 +149,7 @@ pub fn Store.add_input(edit self, take line: List<u8>, verdict: Verdict, positio
 
 pub fn Store.add_output(edit self, take changes: List<Change>) { @output.add(changes) }
 
-pub spec fn Store.is_saved(self) -> Bool { @accepted.is_empty() and @output.lines.is_empty() }
+pub spec fn Store.is_saved(self) -> Bool { @input.is_empty() and @output.lines.is_empty() }
 
 // Saves all that was added, and returns the lines that can now be printed.
 pub fn Store.save(edit self, filter: Filter) -> List<Text> {
@@ -158,16 +158,12 @@ pub fn Store.save(edit self, filter: Filter) -> List<Text> {
   claim if succeeds { @is_saved() and result == (old @output).lines }
   claim if succeeds and not (old self).is_saved() { Journal.append returned _ }
 
-  if @accepted.is_empty() and @output.lines.is_empty() { return [] }
-  accepted = replace(edit @accepted, [])
+  if @input.is_empty() and @output.lines.is_empty() { return [] }
+  input = replace(edit @input, [])
   output = replace(edit @output, Output { after: @output.last() })
 
   // After a stop, the input alone wouldn't show that all that was held has been given out.
-  holding: Holding = if filter.holds_nothing() {
-    :whole(filter.snapshot())
-  } else {
-    :accepted(accepted)
-  }
+  holding: Holding = if filter.holds_nothing() { :whole(filter.snapshot()) } else { :input(input) }
 
   record = Record { position: @position, holding, output }
   on_disk(() => @journal.append(bytes.encode(record)))
