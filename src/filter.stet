@@ -1,14 +1,12 @@
 // A whole run of the filter. The claims here are about all that it has taken in and given out.
 import ./change { Change, Item, Time, Verdict }
 import ./coalescer { Coalescer, Run, Snapshot, is_sellout_or_takedown, sends_nothing_early }
-import ./meaning {
-  Branch, Level, View, is_quiet_since, races_are_unsound, races_with_removal, removed_at, view_of,
-}
+import ./meaning { Branch, Level, View, is_quiet_since, races_are_unsound, races_with_removal }
 import ./removals { Removals }
 
 pub type Filter {
   coalescer: Coalescer,
-  removals: Removals = Removals(),
+  removals: Removals,
   ready: List<Change> = [],  // What has been sent, until the caller takes it.
   pub readonly accepted: ProofOnly<List<Change>> = proof_only([]),
   pub readonly taken: ProofOnly<List<Change>> = proof_only([]),
@@ -20,7 +18,7 @@ pub type Filter {
       if @is_true_history(start, view) { @coalescer.accounts_for(@run(start, view), @ready) }
     }
   }
-  claim @removals.recalls(@accepted, @coalescer.clock - @coalescer.window)
+  claim @removals.window == @coalescer.window and @removals.recalls(@accepted, @coalescer.clock)
   // A quiet time never runs from later than its item's last update.
   claim every item: Item {
     if @coalescer.updated_at(item) is some(at) { not is_quiet_since(@accepted, item, at - 1) }
@@ -89,7 +87,7 @@ pub fn Filter.new(window: Time, quiet: Time?) -> Filter {
   claim result.accepted == [] and result.taken == []
   claim result.clock() == 0 and result.window() == window and result.quiet() == quiet
 
-  Filter { coalescer: Coalescer(window, quiet) }
+  Filter { coalescer: Coalescer(window, quiet), removals: Removals(window) }
 }
 
 // Fails with a Conflict. A change that's refused or dropped has only moved the clock.
@@ -142,38 +140,17 @@ pub fn Filter.accept(edit self, take change: Change) -> Verdict {
     }
   }
 
-  spec accepted = @accepted + [change]
-  clock = max(@coalescer.clock, change.at)
-  cutoff = clock - @coalescer.window
-  if @removals.rules_out(change, cutoff) {
-    prove every start: Branch {
-      not start.after_all(@accepted + [change], view_of(change.item)).is_sound()
-    } by {
-      races_are_unsound(start, @accepted, change, cutoff)
-    }
-
+  if @removals.blocks(change, @coalescer.clock) {
+    proof races_are_unsound(@accepted, change, max(@clock(), change.at) - @window())
     @tick(change.at)
     return :dropped(change.at)
   }
 
-  prove every item: Item {
-    removed_at(accepted, item)
-      == if item != change.item or change.action is :update(_) {
-        removed_at(@accepted, item)
-      } else if change.action is :create(_) {
-        none
-      } else {
-        some(max(change.at, removed_at(@accepted, item) else change.at))
-      }
-  }
-
-  // Most changes needn't be copied.
-  kept: Change? = if @removals.depends_on(change) { change } else { none }
+  // The coalescer takes the change, and may refuse it, so its effect is worked out first.
+  spec accepted = @accepted + [change]
+  effect = @removals.effect_of(change)
   @coalescer.accept(change, edit @ready)
-  if kept is some(accepted_change) { @removals.add(accepted_change) }
-  prove @removals.recalls(accepted, cutoff)
-  @removals.sweep(clock, cutoff)
-  prove @removals.recalls(accepted, cutoff)
+  @removals.apply(effect, @coalescer.clock)
   @accepted = proof_only(accepted)
   :accepted
 }

@@ -207,13 +207,13 @@ proof fn removed_items_are_absent(start: Branch, changes: [Change], level: Level
 }
 
 // So a change that races with a removal is never part of a true history.
-pub proof fn races_are_unsound(start: Branch, changes: [Change], change: Change, time: Int) {
+pub proof fn races_are_unsound(changes: [Change], change: Change, time: Int) {
   require races_with_removal(changes, change, time)
 
   spec view = view_of(change.item)
-  claim not start.after_all(changes + [change], view).is_sound()
-
-  removed_items_are_absent(start, changes, :shop, view)
-  removed_items_are_absent(start, changes, :product, view)
-  removed_items_are_absent(start, changes, :variant, view)
+  claim every start: Branch { not start.after_all(changes + [change], view).is_sound() } by {
+    removed_items_are_absent(start, changes, :shop, view)
+    removed_items_are_absent(start, changes, :product, view)
+    removed_items_are_absent(start, changes, :variant, view)
+  }
 }
