@@ -36,17 +36,8 @@ Line is Json {
   null_is_none = false
 }
 
-// An unknown member is refused, since it couldn't be merged and would otherwise be lost.
 pub fn parse(text: [u8]) -> Entry {
-  var line = decode(text) catch e {
-    fail if e.cause is not :duplicate_name and has_wild_stamp(text) {
-      wild_stamp()
-    } else {
-      malformed_json(e)
-    }
-  }
-
-  if line.at > max_at { fail wild_stamp() }
+  var line = decode(text)
   action: Action = match line.op {
     :create => :create(listing_of(edit line))
     :update => :update(update_of(edit line))
@@ -70,20 +61,40 @@ pub fn parse(text: [u8]) -> Entry {
   Entry { seq: line.seq, event: :change(Change { at: line.at, item, action }) }
 }
 
-// Once the rest of a line has passed, the strict reader refuses a repeated name inside a field's
-// value, and calls it too deep if it's near the limit. The lenient one takes any value, and still
-// refuses a repeated member of the line or of `fields`.
+// One strict reading decides nearly every line. It refuses an unknown member, which couldn't be
+// merged and would otherwise be lost. Only a line that it refuses is read again: by
+// `decode_leniently`, which may let it pass, and by `explain`, which only chooses the message.
 fn decode(text: [u8]) -> Line {
-  json.decode_strict<Line>(text) catch json.Error { cause: :duplicate_name | :too_deep, .. } {
-    line = json.decode<Line>(text)
-    limits = json.Options { allow_duplicates: true, max_depth: max_value_depth }
-    for _, value in line.fields else Map() { _ = json.parse_with(value.text(), limits) }
-    line
+  line = json.decode_strict<Line>(text) catch refusal {
+    if refusal.cause is not :duplicate_name | :too_deep { fail explain(refusal, text) }
+    decode_leniently(text) catch e { fail explain(e, text) }
   }
+
+  if line.at > max_at { fail wild_stamp() }
+  line
 }
 
-// The reader sees one line at a time, so the line number that it gives would mislead.
-fn malformed_json(error: json.Error) -> Malformed {
+// Decides whether a repeated name or deep nesting is a fault. The strict reader also refuses a name
+// that's repeated inside a field's value, and calls a value too deep if it's near the limit. It
+// looks inside values last, so by then the rest of the line has passed its other checks.
+fn decode_leniently(text: [u8]) -> Line {
+  // This takes any value, but still refuses a repeated member of the line or of `fields`.
+  line = json.decode<Line>(text)
+  for _, value in line.fields else Map() { check_depth(value) }
+  line
+}
+
+fn check_depth(value: json.RawJson) {
+  limits = json.Options { allow_duplicates: true, max_depth: max_value_depth }
+  _ = json.parse_with(value.text(), limits)
+}
+
+// A stamp that's too high gets the same message whether or not it fits an Int. But a repeated
+// member is reported as that, since it may be `at` itself, and the line then has no one stamp.
+fn explain(error: json.Error, text: [u8]) -> Malformed {
+  if error.cause is not :duplicate_name and has_wild_stamp(text) { return wild_stamp() }
+
+  // The reader sees one line at a time, so the line number that it gives would mislead.
   Malformed { reason: error.public_message().replace(": line 1: ", ": ") }
 }
 
@@ -91,7 +102,7 @@ fn wild_stamp() -> Malformed {
   Malformed { reason: "\"at\": is in milliseconds, and can't be over {max_at}" }
 }
 
-// For a line that couldn't be decoded, whose `at` may be too large for an Int or even a float.
+// Reads just the `at` of a refused line, as text, since it may be too large even for a float.
 fn has_wild_stamp(text: [u8]) -> Bool {
   options = json.Options { allow_duplicates: true, keep_deeper_raw: true }
   document = json.parse_with(text, options) catch _ { return false }
