@@ -290,11 +290,13 @@ pub fn Coalescer.advance(edit self, now: Time, edit out: List<Change>) {
   @clock = target
 }
 
-// Sends all that's still held, for when the input has ended.
+// Sends all that's still held, in the order of its stamps, for when the input has ended.
 pub fn Coalescer.flush(edit self, edit out: List<Change>) {
   claim every item: Item { not @held.has(item) }
   claim loses_nothing(old self, old out, self, out)
 
+  // Timers fire as they fall due, which is only the order of their stamps if there's no quiet time.
+  // It's put back because it's a setting of the run, which the last snapshot still records.
   quiet = @quiet
   if quiet is not none { @drop_quiet_time() }
   while not @timers.is_empty() { @fire_next_timer(edit out) }
@@ -420,6 +422,10 @@ fn Coalescer.merge(edit self, item: Item, take action: Action, since: Stamp) {
   prove has_timers(@timers.items(), item, @held.get(item), @window, @quiet)
   if add_change(edit @held, item, action, since) {
     spec before = @timers.items()
+
+    // No change is due sooner than this, so one wait serves every kind. For a creation or a
+    // deletion it can be early, which is harmless: `send_due` sets the timer again for the window's
+    // end, or lets it go if the change has vanished by then.
     shortest_wait = min(@window, @quiet else @window)
     @timers.push(Timer { due: deadline(since.at, shortest_wait), since, item }, is_sooner)
     prove every timer in before { @timers.items().has(timer) }
