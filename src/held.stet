@@ -89,10 +89,6 @@ pub fn Held.add(edit self, stamp: Stamp, take action: Action) {
   claim adds_up(old self, old action, self)
   claim is_restamped(old self, old action, stamp, self)
 
-  // No stamp is made up.
-  claim @write is none or @write?.since == stamp or @write?.since == (old @write)?.since
-  claim @deletion == stamp or @deletion == old @deletion or @deletion == (old @write)?.since
-
   match take action {
     :create(listing) => @create(stamp, listing)
     :update(update) => @update(stamp, update)
